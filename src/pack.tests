@@ -1,0 +1,63 @@
+import ./samples { picture }
+
+const sample = """
+  // A comment
+  chapter: One: the start
+  allows: medium
+
+  puzzle: Corner
+  rows: 1 1, 0
+  columns: 1, 0, 1
+  #.#
+  ...
+  chapter: Two
+  allows: hard
+  """
+
+fn sample_chapters() -> List<Chapter> {
+  corner = Puzzle {
+    name: "Corner",
+    line_number: 5,
+    clues: Clues { rows: [[1, 1], []], columns: [[1], [], [1]] },
+    artwork: picture("#.# ..."),
+  }
+
+  [
+    Chapter { name: "One: the start", allows: :medium, puzzles: [corner] },
+    Chapter { name: "Two", allows: :hard, puzzles: [] },
+  ]
+}
+
+expect parse(sample) == sample_chapters()
+
+test "a byte-order mark, CR LF and indentation make no difference" {
+  expect parse("\u{FEFF}" + sample.replace("\n", " \r\n\t")) == sample_chapters()
+}
+
+fn error_after(before: Str, after: Str) -> (Int, Problem)? {
+  _ = parse(sample.replace(before, after)) catch e { return (e.line_number, e.problem) }
+  none
+}
+
+test "each mistake is reported at its line" {
+  expect error_after("chapter: One", "puzzle: One") == (2, :expected_chapter)
+  expect error_after("medium", "tricky") == (3, :expected_allows)
+  expect error_after("allows: medium", "") == (5, :expected_allows)
+  expect error_after("allows: hard", "") == (11, :expected_allows)
+  expect error_after("Corner", "") == (5, :expected_puzzle)
+  expect error_after("chapter: Two", "chaptre: Two") == (10, :expected_puzzle)
+  expect error_after("rows:", "columns:") == (6, :expected_rows)
+  expect error_after("columns: 1, 0, 1", "") == (8, :expected_columns)
+  expect error_after("#.#", "#x#") == (8, :expected_picture)
+  expect error_after("#.#\n...", "") == (9, :expected_picture)
+  expect error_after("...", "....") == (9, :uneven_picture)
+}
+
+test "a clue is positive numbers, or a lone 0" {
+  clue = each("", "1 0", "0 0", "-1", "+1", "1.5", "one", "9223372036854775808")
+  expect error_after("1 1,", "{clue},") == (6, :bad_clue)
+}
+
+expect parse("") fails Error { line_number: 1, problem: :no_puzzles }
+expect parse("chapter: A\nallows: easy\n") fails Error { line_number: 3, problem: :no_puzzles }
+expect parse(['\n', 0xff]) fails Error { line_number: 2, problem: :not_utf8 }
