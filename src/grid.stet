@@ -20,3 +20,12 @@ pub fn Grid.column<T: Copy>(self, x: Size) -> List<T> {
 
   @rows.map(row => row[x])
 }
+
+// What a player knows about a cell.
+pub type Cell = undecided | filled | blank
+
+pub table Cell.allows(self, is_filled: Bool) -> Bool {
+  :filled | false => false
+  :blank  | true  => false
+  _       | _     => true
+}

@@ -1,5 +1,5 @@
-// Helpers that make pictures for the tests.
-import ./grid { Picture }
+// Helpers that make lines and pictures for the tests, and slow, obvious models of the rules.
+import ./grid { Cell, Picture }
 
 pub fn cells(text: Str) -> List<Bool> { text.bytes.map(byte => byte == '#') }
 
@@ -18,4 +18,34 @@ pub fn all_lines(size: Size) -> List<List<Bool>> {
 pub fn model_runs(line: [Bool]) -> List<Int> {
   text = line.map(is_filled => if is_filled { "#" } else { " " }).join("")
   text.words().map(word => Int(word.size))
+}
+
+// Reads a partly solved line, with `?` for an undecided cell.
+pub fn marks(text: Str) -> List<Cell> {
+  text.bytes.map(byte => match byte {
+    '#' => Cell.filled
+    '.' => Cell.blank
+    else => Cell.undecided
+  })
+}
+
+// Lists every state that a partly solved line can be in.
+pub fn all_marks(size: Size) -> List<List<Cell>> {
+  List.filled_by(3.pow(size), code => List.filled_by(size, at => Cell.all[code / 3.pow(at) % 3]))
+}
+
+pub fn model_arrangements(clue: [Int], known: [Cell]) -> List<List<Bool>> {
+  all_lines(known.size).filter(line => model_runs(line) == clue and keeps(line, known))
+}
+
+pub fn keeps(line: [Bool], known: [Cell]) -> Bool {
+  for at, cell in known {
+    if cell != :undecided and cell != mark(line[at]) { return false }
+  }
+
+  true
+}
+
+pub fn mark(is_filled: Bool) -> Cell {
+  if is_filled { :filled } else { :blank }
 }
