@@ -1,0 +1,62 @@
+// What each level of reasoning can deduce from one line.
+//
+// Every value comes from the consensus of the line's arrangements. A level only chooses which of
+// those values a player would notice, so a mistake in one can't mark a cell wrongly.
+//
+// No level may notice less when more is known. That's what makes a puzzle's difficulty the same in
+// whatever order its lines are tried.
+import ./arrangements { agrees, is_arrangement }
+import ./clues { Clue }
+import ./grid { Cell }
+import ./level { Level }
+
+// Returns the line with its new marks, or none if it has no valid arrangement.
+pub fn deduce(clue: Clue, known: [Cell], level: Level) -> List<Cell>? {
+  // A cell is deduced only when every valid arrangement of its line agrees.
+  claim every cells: [Bool] {
+    if is_arrangement(cells, clue, known) { result is some(marks) and agrees(cells, marks) }
+  }
+
+  // No mark is ever changed or rubbed out.
+  claim if result is some(marks) {
+    marks.size == known.size
+      and every at in 0..known.size { known[at] == :undecided or marks[at] == known[at] }
+  }
+
+  agreed = try arrangements.consensus(clue, known)
+  is_noticed = match level {
+    :easy => noticed_easily(clue, known)
+    :medium => agreed.map(cell => cell.is_pinned)
+    :hard => List.filled(known.size, true)
+  }
+
+  List.filled_by(known.size, at => {
+    if known[at] == :undecided and is_noticed[at] { agreed[at].value } else { known[at] }
+  })
+}
+
+// Easy reasoning counts cells, and slides the runs between the line's finished ends. It doesn't
+// work out which run a mark in the middle belongs to. The line has to have a valid arrangement.
+fn noticed_easily(clue: Clue, known: [Cell]) -> List<Bool> {
+  if is_settled_by_counting(clue, known) { return List.filled(known.size, true) }
+  agreed = arrangements.consensus(clue, without_middle(known))
+    else panic("forgetting marks can't rule out an arrangement")
+  agreed.map(cell => cell.is_pinned)
+}
+
+// All the filled cells have been found, or all the blank ones have.
+fn is_settled_by_counting(clue: Clue, known: [Cell]) -> Bool {
+  total = clue.sum()
+  known.count(cell => cell == :filled) == total or known.count(cell => cell != :blank) == total
+}
+
+// Keeps only the marks that are joined to an end of the line.
+fn without_middle(known: [Cell]) -> List<Cell> {
+  var marks = copy known
+  if known.find(:undecided) is some(first)
+      and known.find_last_where(cell => cell == :undecided) is some(last) {
+    marks[first..last].fill(:undecided)
+  }
+
+  marks
+}
