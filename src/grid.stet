@@ -21,6 +21,37 @@ pub fn Grid.column<T: Copy>(self, x: Size) -> List<T> {
   @rows.map(row => row[x])
 }
 
+pub fn Grid.has_line(self, line: Line) -> Bool {
+  match line {
+    :row(y) => y < @rows.size
+    :column(x) => x < @width
+  }
+}
+
+pub fn Grid.line<T: Copy>(self, line: Line) -> List<T> {
+  require @has_line(line)
+
+  match line {
+    :row(y) => @rows[y]
+    :column(x) => @column(x)
+  }
+}
+
+pub fn Grid.set_line<T: Plain>(edit self, line: Line, cells: [T]) {
+  from cells
+  require @has_line(line), cells.size == if line is :row(_) { @width } else { @rows.size }
+
+  match line {
+    :row(y) => @rows[y] = copy cells
+    :column(x) => for y, cell in cells { @rows[y][x] = cell }
+  }
+}
+
+// Returns the line that crosses this one at its cell `at`.
+pub fn Line.crossing(self, at: Size) -> Line {
+  if self is :row(_) { :column(at) } else { :row(at) }
+}
+
 // What a player knows about a cell.
 pub type Cell = undecided | filled | blank
 

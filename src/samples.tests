@@ -1,4 +1,5 @@
 // Helpers that make lines and pictures for the tests, and slow, obvious models of the rules.
+import random
 import ./grid { Cell, Picture }
 
 pub fn cells(text: Str) -> List<Bool> { text.bytes.map(byte => byte == '#') }
@@ -48,4 +49,13 @@ pub fn keeps(line: [Bool], known: [Cell]) -> Bool {
 
 pub fn mark(is_filled: Bool) -> Cell {
   if is_filled { :filled } else { :blank }
+}
+
+// The same seed always gives the same picture. About `percent` of its cells are filled.
+pub fn random_picture(seed: Int, width: Size, height: Size, percent: Int) -> Picture {
+  var rng = random.new(u64(seed))
+  grid.of_rows(
+    width,
+    List.filled_by(height, _ => List.filled_by(width, _ => rng.below(100) < percent)),
+  )
 }

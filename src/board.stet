@@ -1,0 +1,22 @@
+// A puzzle as a player sees it partway through.
+import ./arrangements { agrees }
+import ./grid { Cell, Grid, Line, Picture }
+
+pub type Board = Grid<Cell>
+
+// Nothing that's marked on the board rules this picture out.
+pub spec fn fits(picture: Picture, board: Board) -> Bool {
+  picture.width == board.width
+    and picture.rows.size == board.rows.size
+    and every y in 0..board.rows.size { agrees(picture.rows[y], board.rows[y]) }
+}
+
+pub fn empty(width: Size, height: Size) -> Board {
+  grid.of_rows(width, List.filled(height, List.filled(width, Cell.undecided)))
+}
+
+pub fn undecided_count(board: Board) -> Int {
+  board.rows.sum(row => row.count(cell => cell == :undecided))
+}
+
+pub fn is_finished(board: Board) -> Bool { board.rows.all(row => not row.has(:undecided)) }
