@@ -38,7 +38,6 @@ pub fn Grid.line<T: Copy>(self, line: Line) -> List<T> {
 }
 
 pub fn Grid.set_line<T: Plain>(edit self, line: Line, cells: [T]) {
-  from cells
   require @has_line(line), cells.size == if line is :row(_) { @width } else { @rows.size }
 
   match line {

@@ -20,7 +20,7 @@ fn check_pack(chapters: [Chapter]) -> Bool {
   for chapter in chapters {
     Console.print(report.chapter_heading(chapter))
     for puzzle in chapter.puzzles {
-      verdict = check.check(puzzle)
+      verdict = check.check(puzzle, chapter.allows)
       if verdict.passes() { passed += 1 } else { failed += 1 }
       for line in report.puzzle_lines(puzzle, verdict) { Console.print(line) }
     }

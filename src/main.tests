@@ -18,7 +18,7 @@ fn with_tool(scene: fn()) {
 test "a good pack passes, from a file or standard input" with scenarios {
   expected = """
     Chapter: One (allows easy)
-      ok    Corner (line 3)
+      ok    Corner (line 3): easy
 
     1 puzzle: 1 passed, 0 failed
 
@@ -32,7 +32,7 @@ test "a good pack passes, from a file or standard input" with scenarios {
 test "stale clues fail, and the right ones are given" with scenarios {
   expected = """
     Chapter: One (allows easy)
-      FAIL  Corner (line 3)
+      FAIL  Corner (line 3): stale clues (as written: easy)
             These clues don't match the picture:
               row 2 says 1, but the picture has 0
               row 3 has no clue, but the picture has 1
@@ -46,6 +46,62 @@ test "stale clues fail, and the right ones are given" with scenarios {
     """
   with_tool(() => {
     expect run_command("", input: good_pack.replace("#.", "..\n#."))
+      == CommandResult { exit_code: 1, stdout: expected }
+  })
+}
+
+test "a puzzle that's too hard shows where the player stops, and the way on" with scenarios {
+  input = """
+    chapter: One
+    allows: easy
+    puzzle: Knot
+    rows: 3, 3 1, 1 1, 2, 1
+    columns: 3, 2, 2 2, 1, 2
+    ###..
+    ###.#
+    #...#
+    ..##.
+    ..#..
+    """
+  expected = """
+    Chapter: One (allows easy)
+      FAIL  Knot (line 3): needs medium reasoning
+            The reasoning that this chapter allows stops with 10 cells undecided (?):
+                 1       5
+              1  ? ? # ? ?
+              2  # # # . #
+              3  # . . ? ?
+              4  ? ? # ? ?
+              5  . . # . .
+            The next step is medium, in column 2 (clue 2):
+              from  ? # . ? .
+              to    # # . . .
+
+    1 puzzle: 0 passed, 1 failed
+
+    """
+  with_tool(() => {
+    expect run_command("", input: input) == CommandResult { exit_code: 1, stdout: expected }
+    expect run_command("", input: input.replace("easy", "medium")).exit_code == 0
+  })
+}
+
+test "clues that contradict each other name the line where that shows" with scenarios {
+  expected = """
+    Chapter: One (allows easy)
+      FAIL  Corner (line 3): stale clues (as written: no solution)
+            These clues don't match the picture:
+              row 2 says 2, but the picture has 1
+            To match it, write:
+              rows: 2, 1
+              columns: 2, 1
+            The clues contradict each other: column 2 can't be completed.
+
+    1 puzzle: 0 passed, 1 failed
+
+    """
+  with_tool(() => {
+    expect run_command("", input: good_pack.replace("rows: 2, 1", "rows: 2, 2"))
       == CommandResult { exit_code: 1, stdout: expected }
   })
 }

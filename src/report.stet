@@ -1,7 +1,9 @@
 // Puts verdicts into words.
 import printf
-import ./check { Verdict }
-import ./clues { Clue, StaleClue }
+import ./board as boards { Board }
+import ./check { Play, TooHard, Verdict }
+import ./clues { Clue, Clues, StaleClue }
+import ./drawing
 import ./grid { Line, Picture }
 import ./pack { Chapter, Puzzle }
 
@@ -11,16 +13,50 @@ pub fn chapter_heading(chapter: Chapter) -> Text {
 
 pub fn puzzle_lines(puzzle: Puzzle, verdict: Verdict) -> List<Text> {
   mark = if verdict.passes() { "ok  " } else { "FAIL" }
-  var lines: List<Text> = ["  {mark}  {safe(puzzle.name)} (line {puzzle.line_number})"]
-  if not verdict.stale.is_empty() {
-    lines += indented(8, stale_lines(verdict.stale, puzzle.artwork))
-  }
-
-  lines
+  heading = "  {mark}  {safe(puzzle.name)} (line {puzzle.line_number}): {headline(verdict)}"
+  var details = List<Text>()
+  if not verdict.stale.is_empty() { details += stale_lines(verdict.stale, puzzle.artwork) }
+  details += play_lines(verdict.play, puzzle.clues)
+  [heading] + indented(8, details)
 }
 
 pub fn summary(passed: Int, failed: Int) -> Text {
   "{(passed + failed).with_noun("puzzle", "puzzles")}: {passed} passed, {failed} failed"
+}
+
+fn headline(verdict: Verdict) -> Text {
+  play = match verdict.play {
+    :fair(level) => "{level.name}"
+    :too_hard(hard) => "needs {hard.needs.name} reasoning"
+    :stalled(_) => "needs a guess"
+    :impossible(_) => "no solution"
+  }
+
+  if verdict.stale.is_empty() { play } else { "stale clues (as written: {play})" }
+}
+
+fn play_lines(play: Play, written: Clues) -> List<Text> {
+  match play {
+    :fair(_) => []
+    :too_hard(hard) => too_hard_lines(hard, written)
+    :stalled(board) => stuck_lines("Deduction stalls", board)
+    :impossible(line) => ["The clues contradict each other: {line_name(line)} can't be completed."]
+  }
+}
+
+fn too_hard_lines(hard: TooHard, written: Clues) -> List<Text> {
+  step = hard.way_on
+  clue = written.get(step.line) else panic("a step is on one of the puzzle's lines")
+  stuck_lines("The reasoning that this chapter allows stops", hard.stuck) + [
+    "The next step is {step.level.name}, in {line_name(step.line)} (clue {clue_text(clue)}):",
+    "  from  {drawing.spaced(step.before)}",
+    "  to    {drawing.spaced(step.after)}",
+  ]
+}
+
+fn stuck_lines(opening: Str, board: Board) -> List<Text> {
+  cells = boards.undecided_count(board).with_noun("cell", "cells")
+  ["{opening} with {cells} undecided (?):"] + indented(2, drawing.draw_board(board))
 }
 
 fn stale_lines(stale: [StaleClue], artwork: Picture) -> List<Text> {

@@ -1,0 +1,38 @@
+import ./samples { picture, random_picture }
+
+fn puzzle_of(artwork: Picture) -> Puzzle {
+  Puzzle { name: "Test", line_number: 1, clues: clues.clues_for(artwork), artwork }
+}
+
+test "a puzzle is too hard exactly when the allowed reasoning can't finish it" {
+  var too_hard = 0
+  for seed in 0..200 {
+    puzzle = puzzle_of(random_picture(seed, 8, 8, 60))
+    least =
+      Level.all.first_where(level => boards.is_finished(solver.solve(puzzle.clues, level).board))
+    for allows in Level.all {
+      verdict = check(puzzle, allows)
+      expect verdict.passes() == boards.is_finished(solver.solve(puzzle.clues, allows).board)
+      match verdict.play {
+        :fair(needs) => expect least == needs
+        :too_hard(hard) => {
+          expect least == hard.needs and hard.stuck.line(hard.way_on.line) == hard.way_on.before
+          too_hard += 1
+        }
+        else => expect least is none
+      }
+    }
+  }
+
+  expect too_hard > 20
+}
+
+test "the artwork makes no difference to the play" (seed: u16, other: u16, allows: Level) {
+  puzzle = puzzle_of(random_picture(seed, 6, 5, 50))
+  retouched = Puzzle { ..puzzle, artwork: random_picture(other, 6, 5, 50) }
+  expect check(retouched, allows).play == check(puzzle, allows).play
+}
+
+test "a picture that's all blank or all filled passes" {
+  expect check(puzzle_of(picture(each(".", "#", ".. ..", "### ###"))), :easy).passes()
+}
