@@ -5,7 +5,7 @@
 //
 // No level may notice less when more is known. That's what makes a puzzle's difficulty the same in
 // whatever order its lines are tried.
-import ./arrangements { agrees, is_arrangement }
+import ./arrangements { Consensus, agrees, is_arrangement }
 import ./clues { Clue }
 import ./grid { Cell }
 import ./level { Level }
@@ -25,8 +25,8 @@ pub fn deduce(clue: Clue, known: [Cell], level: Level) -> List<Cell>? {
 
   agreed = try arrangements.consensus(clue, known)
   is_noticed = match level {
-    :easy => noticed_easily(clue, known)
-    :medium => agreed.map(cell => cell.is_pinned)
+    :easy => noticed_by_sliding(clue, known, consensus_of_ends(clue, known))
+    :medium => noticed_by_sliding(clue, known, agreed)
     :hard => List.filled(known.size, true)
   }
 
@@ -35,13 +35,52 @@ pub fn deduce(clue: Clue, known: [Cell], level: Level) -> List<Cell>? {
   })
 }
 
-// Easy reasoning counts cells, and slides the runs between the line's finished ends. It doesn't
-// work out which run a mark in the middle belongs to. The line has to have a valid arrangement.
-fn noticed_easily(clue: Clue, known: [Cell]) -> List<Bool> {
+// The cells that are pinned when the runs slide as far as they can each way, along with those that
+// a player sees at a glance.
+fn noticed_by_sliding(clue: Clue, known: [Cell], agreed: [Consensus]) -> List<Bool> {
   if is_settled_by_counting(clue, known) { return List.filled(known.size, true) }
-  agreed = arrangements.consensus(clue, without_middle(known))
+
+  var is_noticed = agreed.map(cell => cell.is_pinned)
+  notice_caps(edit is_noticed, clue, known)
+  notice_narrow_gaps(edit is_noticed, clue, known)
+  is_noticed
+}
+
+// A beginner slides the runs between the line's finished ends, and doesn't work out which run a
+// mark in the middle belongs to. The line has to have a valid arrangement.
+fn consensus_of_ends(clue: Clue, known: [Cell]) -> List<Consensus> {
+  arrangements.consensus(clue, without_middle(known))
     else panic("forgetting marks can't rule out an arrangement")
-  agreed.map(cell => cell.is_pinned)
+}
+
+// Filled cells that are already as long as the longest run have a blank on each side.
+fn notice_caps(edit is_noticed: [Bool], clue: Clue, known: [Cell]) {
+  longest = clue.max() else return
+  for (start, end) in stretches(known, cell => cell == :filled) {
+    if end - start < longest { continue }
+    if start > 0 { is_noticed[start - 1] = true }
+    if end < known.size { is_noticed[end] = true }
+  }
+}
+
+// A space that's too narrow for the shortest run is blank.
+fn notice_narrow_gaps(edit is_noticed: [Bool], clue: Clue, known: [Cell]) {
+  shortest = clue.min() else return
+  for (start, end) in stretches(known, cell => cell != :blank) {
+    if end - start < shortest { is_noticed[start..end].fill(true) }
+  }
+}
+
+// Returns the start and the end of each unbroken stretch of cells that pass the test.
+fn stretches(known: [Cell], belongs: fn(Cell) -> Bool) -> List<(Size, Size)> {
+  var found = List<(Size, Size)>(), start: Size = 0
+  for end in 0..=known.size {
+    if end < known.size and belongs(known[end]) { continue }
+    if start < end { found.push((start, end)) }
+    start = end + 1
+  }
+
+  found
 }
 
 // All the filled cells have been found, or all the blank ones have.

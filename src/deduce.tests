@@ -19,15 +19,20 @@ test "overlaps, edges and counting are easy" {
   expect_needs(:easy, [1, 1], "?..?...", "#..#...")
 }
 
+test "capping a longest run, and crossing out a space that no run fits, are easy" {
+  expect_needs(:easy, [1, 1], "???#???", "??.#.??")
+  expect_needs(:easy, [2, 2], "???.?.??.???", "???...??.???")
+}
+
 test "sliding runs against marks in the middle is medium" {
   expect_needs(:medium, [3], "?#?????", "?##?...")
-  expect_needs(:medium, [3], "??.?????", "...??#??")
+  expect_needs(:medium, [1, 3], "??.?????", "??.??#??")
   expect_needs(:medium, [4], "??#?#???", ".?###?..")
 }
 
 test "a cell that's the same whichever run or gap it's in is hard" {
-  expect_needs(:hard, [1, 1], "???#???", "??.#.??")
-  expect_needs(:hard, [2, 2], "???.?.??.???", "???...??.???")
+  expect_needs(:hard, [2, 2], "????.#????", "????.##.??")
+  expect_needs(:hard, [1, 1, 2], "???#???.???", "??.#.??.???")
 }
 
 test "every level sees that a line is impossible" {

@@ -55,27 +55,27 @@ test "a puzzle that's too hard shows where the player stops, and the way on" wit
     chapter: One
     allows: easy
     puzzle: Knot
-    rows: 3, 3 1, 1 1, 2, 1
-    columns: 3, 2, 2 2, 1, 2
-    ###..
-    ###.#
-    #...#
-    ..##.
-    ..#..
+    rows: 2 1, 1 1, 1 1, 1 1, 1 2
+    columns: 2 1, 1 1 1, 1, 1 2, 1 1
+    ##.#.
+    #.#..
+    .#..#
+    #..#.
+    .#.##
     """
   expected = """
     Chapter: One (allows easy)
       FAIL  Knot (line 3): needs medium reasoning
-            The reasoning that this chapter allows stops with 10 cells undecided (?):
+            The reasoning that this chapter allows stops with 9 cells undecided (?):
                  1       5
-              1  ? ? # ? ?
-              2  # # # . #
-              3  # . . ? ?
-              4  ? ? # ? ?
-              5  . . # . .
-            The next step is medium, in column 2 (clue 2):
-              from  ? # . ? .
-              to    # # . . .
+              1  ? # ? ? ?
+              2  # . ? ? .
+              3  . # . . #
+              4  # . . # .
+              5  ? # ? # ?
+            The next step is medium, in row 5 (clue 1 2):
+              from  ? # ? # ?
+              to    . # . # #
 
     1 puzzle: 0 passed, 1 failed
 
