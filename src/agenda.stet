@@ -15,9 +15,23 @@ pub type Agenda {
   turn: Size = 0,
 }
 
-// Starts with every line to be tried.
-pub fn Agenda.new(width: Size, height: Size, easiest: Level, hardest: Level) -> Agenda {
-  Agenda { easiest, hardest, height, untried: List.filled(height + width, some(easiest)) }
+// Starts with every line to be tried, from the easiest level.
+pub fn Agenda.new(width: Size, height: Size, hardest: Level) -> Agenda {
+  Agenda { easiest: :easy, hardest, height, untried: List.filled(height + width, some(Level.easy)) }
+}
+
+// Starts with just the lines through one cell, and goes straight to the strongest reasoning.
+pub fn Agenda.for_cell(width: Size, height: Size, x: Size, y: Size) -> Agenda {
+  var agenda = Agenda {
+    easiest: :hard,
+    hardest: :hard,
+    height,
+    untried: List.filled(height + width, none),
+  }
+
+  agenda.revisit(:row(y))
+  agenda.revisit(:column(x))
+  agenda
 }
 
 // Removes and returns the easiest thing that's left to try.

@@ -49,7 +49,7 @@ pub fn consensus(clue: Clue, known: [Cell]) -> List<Consensus>? {
 }
 
 // Returns none if the runs can't fit in the line, so that a huge number in a clue costs no memory.
-fn spell_out(clue: Clue, line_size: Size) -> List<Bool>? {
+pub fn spell_out(clue: Clue, line_size: Size) -> List<Bool>? {
   claim if result is some(pattern) {
     pattern == pattern_of(clue)
   } else {

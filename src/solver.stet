@@ -25,7 +25,7 @@ pub fn solve(clues: Clues, hardest: Level) -> Attempt {
 
   (width, height) = (clues.columns.size, clues.rows.size)
   var board = boards.empty(width, height), steps = List<Step>()
-  var agenda = Agenda(width, height, :easy, hardest)
+  var agenda = Agenda(width, height, hardest)
   impossible_line = work_through(edit agenda, clues, edit board, edit steps)
   Attempt { board, steps, impossible_line }
 }
