@@ -11,7 +11,7 @@ test "a puzzle is too hard exactly when the allowed reasoning can't finish it" {
     least =
       Level.all.first_where(level => boards.is_finished(solver.solve(puzzle.clues, level).board))
     for allows in Level.all {
-      verdict = check(puzzle, allows)
+      verdict = check(puzzle, allows, 100)
       expect verdict.passes() == boards.is_finished(solver.solve(puzzle.clues, allows).board)
       match verdict.play {
         :fair(needs) => expect least == needs
@@ -30,9 +30,9 @@ test "a puzzle is too hard exactly when the allowed reasoning can't finish it" {
 test "the artwork makes no difference to the play" (seed: u16, other: u16, allows: Level) {
   puzzle = puzzle_of(random_picture(seed, 6, 5, 50))
   retouched = Puzzle { ..puzzle, artwork: random_picture(other, 6, 5, 50) }
-  expect check(retouched, allows).play == check(puzzle, allows).play
+  expect check(retouched, allows, 100).play == check(puzzle, allows, 100).play
 }
 
 test "a picture that's all blank or all filled passes" {
-  expect check(puzzle_of(picture(each(".", "#", ".. ..", "### ###"))), :easy).passes()
+  expect check(puzzle_of(picture(each(".", "#", ".. ..", "### ###"))), :easy, 100).passes()
 }

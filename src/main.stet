@@ -10,17 +10,20 @@ import ./report
 
 // Checks that the picture puzzles in PACK, or on standard input, match their clues and can be
 // solved without guessing, by the reasoning that their chapters allow.
-data Options { pack: cli.File? }
+data Options {
+  pack: cli.File?,
+  guesses: Size = 10_000,  // give up on finding a stalled puzzle's solutions after N guesses
+}
 
 Options is cli.Cli { pack as "PACK" }
 
 // Prints each verdict as soon as it's reached, and returns whether every puzzle passed.
-fn check_pack(chapters: [Chapter]) -> Bool {
+fn check_pack(chapters: [Chapter], options: Options) -> Bool {
   var passed = 0, failed = 0
   for chapter in chapters {
     Console.print(report.chapter_heading(chapter))
     for puzzle in chapter.puzzles {
-      verdict = check.check(puzzle, chapter.allows)
+      verdict = check.check(puzzle, chapter.allows, options.guesses)
       if verdict.passes() { passed += 1 } else { failed += 1 }
       for line in report.puzzle_lines(puzzle, verdict) { Console.print(line) }
     }
@@ -45,5 +48,5 @@ fn main() -> u8 {
     )
   }
 
-  if check_pack(chapters) { 0 } else { 1 }
+  if check_pack(chapters, options) { 0 } else { 1 }
 }

@@ -106,6 +106,73 @@ test "clues that contradict each other name the line where that shows" with scen
   })
 }
 
+test "a stalled puzzle has multiple solutions only when two are shown" with scenarios {
+  input = """
+    chapter: One
+    allows: hard
+    puzzle: Slope
+    rows: 3, 0, 1, 1
+    columns: 1 1, 1 1, 1
+    ###
+    ...
+    #..
+    .#.
+    """
+  shown = """
+    Chapter: One (allows hard)
+      FAIL  Slope (line 3): multiple solutions
+            Deduction stalls with 4 cells undecided (?):
+                 1
+              1  # # #
+              2  . . .
+              3  ? ? .
+              4  ? ? .
+            Both of these match the clues (@ is filled in one and blank in the other):
+                 1           1
+              1  # # #    1  # # #
+              2  . . .    2  . . .
+              3  . @ .    3  @ . .
+              4  @ . .    4  . @ .
+
+    1 puzzle: 0 passed, 1 failed
+
+    """
+  not_shown = """
+    Chapter: One (allows hard)
+      FAIL  Slope (line 3): needs a guess
+            Deduction stalls with 4 cells undecided (?):
+                 1
+              1  # # #
+              2  . . .
+              3  ? ? .
+              4  ? ? .
+            The search gave up, so the number of solutions isn't known. Try a higher --guesses.
+
+    1 puzzle: 0 passed, 1 failed
+
+    """
+  with_tool(() => {
+    expect run_command("", input: input) == CommandResult { exit_code: 1, stdout: shown }
+    expect run_command("--guesses 0", input: input)
+      == CommandResult { exit_code: 1, stdout: not_shown }
+  })
+}
+
+test "a stalled puzzle may have just one solution, or none" with scenarios {
+  heading = "chapter: A\nallows: hard\npuzzle: B\n"
+  one = heading + "rows: 2, 1, 1, 2\ncolumns: 2, 1 1, 1 1\n.##\n#..\n#..\n.##"
+  no_solution = heading + "rows: 1, 1, 1\ncolumns: 1, 1\n#.\n.#\n.."
+  with_tool(() => {
+    first = run_command("", input: one)
+    expect first.exit_code == 1 and first.stdout.contains("(line 3): needs a guess\n")
+    expect first.stdout.contains("There's only one solution")
+
+    second = run_command("", input: no_solution)
+    expect second.exit_code == 1 and second.stdout.contains("(as written: no solution)\n")
+    expect second.stdout.contains("Every way to fill in the rest breaks a clue.")
+  })
+}
+
 test "a pack that can't be checked exits with 2" with scenarios {
   with_tool(() => {
     expect run_command("x")

@@ -6,6 +6,7 @@ import ./clues { Clue, Clues, StaleClue }
 import ./drawing
 import ./grid { Line, Picture }
 import ./pack { Chapter, Puzzle }
+import ./search { Solutions }
 
 pub fn chapter_heading(chapter: Chapter) -> Text {
   "Chapter: {safe(chapter.name)} (allows {chapter.allows.name})"
@@ -28,8 +29,9 @@ fn headline(verdict: Verdict) -> Text {
   play = match verdict.play {
     :fair(level) => "{level.name}"
     :too_hard(hard) => "needs {hard.needs.name} reasoning"
-    :stalled(_) => "needs a guess"
-    :impossible(_) => "no solution"
+    :stalled(_, :several(_, _)) => "multiple solutions"
+    :stalled(_, :one | :unknown) => "needs a guess"
+    :stalled(_, :no_solution) | :impossible(_) => "no solution"
   }
 
   if verdict.stale.is_empty() { play } else { "stale clues (as written: {play})" }
@@ -39,7 +41,7 @@ fn play_lines(play: Play, written: Clues) -> List<Text> {
   match play {
     :fair(_) => []
     :too_hard(hard) => too_hard_lines(hard, written)
-    :stalled(board) => stuck_lines("Deduction stalls", board)
+    :stalled(board, solutions) => stuck_lines("Deduction stalls", board) + solution_lines(solutions)
     :impossible(line) => ["The clues contradict each other: {line_name(line)} can't be completed."]
   }
 }
@@ -52,6 +54,20 @@ fn too_hard_lines(hard: TooHard, written: Clues) -> List<Text> {
     "  from  {drawing.spaced(step.before)}",
     "  to    {drawing.spaced(step.after)}",
   ]
+}
+
+fn solution_lines(solutions: Solutions) -> List<Text> {
+  match solutions {
+    :several(first, second) => {
+      ["Both of these match the clues (@ is filled in one and blank in the other):"]
+        + indented(2, drawing.draw_pair(first, second))
+    }
+    :one => ["There's only one solution, but no single row or column leads any further."]
+    :no_solution => ["Every way to fill in the rest breaks a clue."]
+    :unknown => [
+      "The search gave up, so the number of solutions isn't known. Try a higher --guesses.",
+    ]
+  }
 }
 
 fn stuck_lines(opening: Str, board: Board) -> List<Text> {
@@ -87,7 +103,7 @@ fn clue_text(clue: Clue) -> Text {
 }
 
 fn indented(spaces: Size, lines: [Text]) -> List<Text> {
-  lines.map(line => " ".repeat(spaces) + line)
+  lines.map(line => if line.is_empty() { line } else { " ".repeat(spaces) + line })
 }
 
 // A name comes from the pack, and mustn't be able to send commands to the terminal.
