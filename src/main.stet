@@ -5,8 +5,9 @@ import cli
 import io
 import system
 import ./check
+import ./order { Ranked }
 import ./pack { Chapter }
-import ./report
+import ./report { Tally }
 
 // Checks that the picture puzzles in PACK, or on standard input, match their clues and can be
 // solved without guessing, by the reasoning that their chapters allow.
@@ -17,22 +18,45 @@ data Options {
 
 Options is cli.Cli { pack as "PACK" }
 
-// Prints each verdict as soon as it's reached, and returns whether every puzzle passed.
-fn check_pack(chapters: [Chapter], options: Options) -> Bool {
-  var passed = 0, failed = 0
+// Prints each verdict as soon as it's reached.
+fn check_pack(chapters: [Chapter], options: Options) -> Tally {
+  var tally = Tally {}
   for chapter in chapters {
-    Console.print(report.chapter_heading(chapter))
-    for puzzle in chapter.puzzles {
-      verdict = check.check(puzzle, chapter.allows, options.guesses)
-      if verdict.passes() { passed += 1 } else { failed += 1 }
-      for line in report.puzzle_lines(puzzle, verdict) { Console.print(line) }
-    }
-
+    check_chapter(chapter, options, edit tally)
     Console.print("")
   }
 
-  Console.print(report.summary(passed, failed))
-  failed == 0
+  for jump in order.jumps(chapters.map(chapter => Ranked {
+    name: chapter.name,
+    level: chapter.allows,
+  })) {
+    Console.print(report.chapter_jump(jump))
+    tally.out_of_order += 1
+  }
+
+  Console.print(report.summary(tally))
+  tally
+}
+
+fn check_chapter(chapter: Chapter, options: Options, edit tally: Tally) {
+  Console.print(report.chapter_heading(chapter))
+
+  // A puzzle that fails has to change anyway, so only those that pass are compared for order.
+  var passing = List<Ranked>()
+  for puzzle in chapter.puzzles {
+    verdict = check.check(puzzle, chapter.allows, options.guesses)
+    for line in report.puzzle_lines(puzzle, verdict) { Console.print(line) }
+    if verdict.passes() and verdict.play is :fair(level) {
+      passing.push(Ranked { name: puzzle.name, level })
+    }
+  }
+
+  tally.passed += passing.size
+  tally.failed += chapter.puzzles.size - passing.size
+  for jump in order.jumps(passing) {
+    Console.print(report.puzzle_jump(jump))
+    tally.out_of_order += 1
+  }
 }
 
 fn main() -> u8 {
@@ -48,5 +72,5 @@ fn main() -> u8 {
     )
   }
 
-  if check_pack(chapters, options) { 0 } else { 1 }
+  if check_pack(chapters, options).failed == 0 { 0 } else { 1 }
 }

@@ -11,6 +11,19 @@ const good_pack = """
   #.
   """
 
+const medium_pack = """
+  chapter: One
+  allows: easy
+  puzzle: Knot
+  rows: 2 1, 1 1, 1 1, 1 1, 1 2
+  columns: 2 1, 1 1 1, 1, 1 2, 1 1
+  ##.#.
+  #.#..
+  .#..#
+  #..#.
+  .#.##
+  """
+
 fn with_tool(scene: fn()) {
   scenarios.run(main, autostart: false, files: [("pack.txt", good_pack)], scene)
 }
@@ -51,18 +64,6 @@ test "stale clues fail, and the right ones are given" with scenarios {
 }
 
 test "a puzzle that's too hard shows where the player stops, and the way on" with scenarios {
-  input = """
-    chapter: One
-    allows: easy
-    puzzle: Knot
-    rows: 2 1, 1 1, 1 1, 1 1, 1 2
-    columns: 2 1, 1 1 1, 1, 1 2, 1 1
-    ##.#.
-    #.#..
-    .#..#
-    #..#.
-    .#.##
-    """
   expected = """
     Chapter: One (allows easy)
       FAIL  Knot (line 3): needs medium reasoning
@@ -81,8 +82,8 @@ test "a puzzle that's too hard shows where the player stops, and the way on" wit
 
     """
   with_tool(() => {
-    expect run_command("", input: input) == CommandResult { exit_code: 1, stdout: expected }
-    expect run_command("", input: input.replace("easy", "medium")).exit_code == 0
+    expect run_command("", input: medium_pack) == CommandResult { exit_code: 1, stdout: expected }
+    expect run_command("", input: medium_pack.replace("easy", "medium")).exit_code == 0
   })
 }
 
@@ -170,6 +171,30 @@ test "a stalled puzzle may have just one solution, or none" with scenarios {
     second = run_command("", input: no_solution)
     expect second.exit_code == 1 and second.stdout.contains("(as written: no solution)\n")
     expect second.stdout.contains("Every way to fill in the rest breaks a clue.")
+  })
+}
+
+test "puzzles and chapters that are out of order get warnings, and still pass" with scenarios {
+  input = [
+    medium_pack.replace("easy", "hard"),
+    "puzzle: Dot\nrows: 1\ncolumns: 1\n#",
+    good_pack.replace("One", "Two"),
+  ].join("\n")
+  expected = """
+    Chapter: One (allows hard)
+      ok    Knot (line 3): medium
+      ok    Dot (line 11): easy
+      warn  Out of order: Knot (medium) comes before Dot (easy)
+
+    Chapter: Two (allows easy)
+      ok    Corner (line 17): easy
+
+    warn  Chapters out of order: One (hard) comes before Two (easy)
+    3 puzzles: 3 passed, 0 failed, 2 warnings
+
+    """
+  with_tool(() => {
+    expect run_command("", input: input) == CommandResult { stdout: expected }
   })
 }
 

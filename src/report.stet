@@ -5,8 +5,11 @@ import ./check { Play, TooHard, Verdict }
 import ./clues { Clue, Clues, StaleClue }
 import ./drawing
 import ./grid { Line, Picture }
+import ./order { Jump }
 import ./pack { Chapter, Puzzle }
 import ./search { Solutions }
+
+pub data Tally { passed: Int = 0, failed: Int = 0, out_of_order: Int = 0 }
 
 pub fn chapter_heading(chapter: Chapter) -> Text {
   "Chapter: {safe(chapter.name)} (allows {chapter.allows.name})"
@@ -21,8 +24,20 @@ pub fn puzzle_lines(puzzle: Puzzle, verdict: Verdict) -> List<Text> {
   [heading] + indented(8, details)
 }
 
-pub fn summary(passed: Int, failed: Int) -> Text {
-  "{(passed + failed).with_noun("puzzle", "puzzles")}: {passed} passed, {failed} failed"
+pub fn puzzle_jump(jump: Jump) -> Text { "  warn  Out of order: {jump_text(jump)}" }
+
+pub fn chapter_jump(jump: Jump) -> Text { "warn  Chapters out of order: {jump_text(jump)}" }
+
+pub fn summary(tally: Tally) -> Text {
+  puzzles = (tally.passed + tally.failed).with_noun("puzzle", "puzzles")
+  counts = "{puzzles}: {tally.passed} passed, {tally.failed} failed"
+  if tally.out_of_order == 0 { return counts }
+  "{counts}, {tally.out_of_order.with_noun("warning", "warnings")}"
+}
+
+fn jump_text(jump: Jump) -> Text {
+  "{safe(jump.harder.name)} ({jump.harder.level.name}) comes before "
+    + "{safe(jump.next.name)} ({jump.next.level.name})"
 }
 
 fn headline(verdict: Verdict) -> Text {
