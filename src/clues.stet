@@ -69,6 +69,10 @@ pub data StaleClue { line: Line, written: Clue?, drawn: Clue? }
 
 pub fn stale_clues(written: Clues, picture: Picture) -> List<StaleClue> {
   claim result.is_empty() == is_solution(picture, written)
+  claim every line: Line {
+    if written.get(line) != clues_for(picture).get(line) { result.any(clue => clue.line == line) }
+  }
+
   claim every clue in result {
     clue.written == written.get(clue.line)
       and clue.drawn == clues_for(picture).get(clue.line)
