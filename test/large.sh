@@ -1,0 +1,45 @@
+#!/bin/sh
+# Runs the built program on a pack that's larger than a studio's is likely to be.
+set -e
+
+# Prints a puzzle with a random picture, given a seed, a size and the percentage to fill.
+puzzle() {
+  awk -v seed="$1" -v size="$2" -v percent="$3" '
+    function clue(line,    runs, count, i, text) {
+      gsub(/\./, " ", line)
+      count = split(line, runs, " ")
+      for (i = 1; i <= count; i++) text = text " " length(runs[i])
+      return count ? text : " 0"
+    }
+    BEGIN {
+      for (y = 0; y < size; y++) for (x = 0; x < size; x++) {
+        seed = seed * 16807 % 2147483647
+        cell = seed % 100 < percent ? "#" : "."
+        row[y] = row[y] cell
+        column[x] = column[x] cell
+      }
+      for (i = 0; i < size; i++) {
+        rows = rows (i ? "," : "") clue(row[i])
+        columns = columns (i ? "," : "") clue(column[i])
+      }
+      print "puzzle: Random\nrows:" rows "\ncolumns:" columns
+      for (y = 0; y < size; y++) print row[y]
+    }'
+}
+
+{
+  printf 'chapter: Large\nallows: hard\n'
+  for seed in $(seq 300); do puzzle "$seed" 25 60; done
+  for seed in $(seq 5); do puzzle "$seed" 100 70; done
+  puzzle 1 200 85
+} > pack
+
+code=0
+"$PROGRAM" pack > out || code=$?
+test "$code" = 1
+tail -n 1 out
+
+# Each puzzle's artwork is a solution, and the search settles every one that stalls.
+test "$(grep -c '^  ok \|^  FAIL ' out)" = 306
+if grep 'stale clues\|no solution\|gave up' out; then exit 1; fi
+test "$(grep -c ': multiple solutions$' out)" = "$(grep -c 'Both of these match' out)"
