@@ -17,3 +17,17 @@
 5. A puzzle that passes has just one solution, and that's the artwork.
 6. A player is said to have to guess only when no row or column can decide another cell.
 7. A puzzle is called too hard exactly when the reasoning that its chapter allows can't finish it.
+
+## Other rules
+- A puzzle with stale clues is still solved, from the clues as they're written, since those are what
+  a player would get.
+- A picture whose size differs from its clues' has stale clues, and isn't a mistake in the format.
+  So has one whose clue is too long for its line.
+- A mistake in the format stops the run before any puzzle is checked, and only the first is reported.
+- A pack with no puzzles is refused. A chapter with none is allowed, and names may repeat.
+- A puzzle that has one solution still fails if it takes more than one line at a time to find it.
+- A puzzle that stalls gets no level, and isn't also called too hard.
+- Only puzzles that pass are compared for order, each with the next one in its chapter that passes.
+  A chapter may start with an easier puzzle than the last one ended with.
+- Rows and columns are numbered from 1, from the top left.
+- Control characters in a name are shown as U+FFFD.

@@ -229,3 +229,14 @@ test "a damaged pack is either checked or refused" (position: u16, new_byte: u8?
     }
   })
 }
+
+const example_pack: [u8] = embed "../examples/pack.txt"
+const example_report: [u8] = embed "../examples/report.txt"
+
+test "the example pack gives the example report" with scenarios {
+  with_tool(() => {
+    scenarios.write_file("example.txt", example_pack)
+    expect run_command("example.txt")
+      == CommandResult { exit_code: 1, stdout: example_report.utf8_lossy() }
+  })
+}
