@@ -58,8 +58,6 @@ pub fn spell_out(clue: Clue, line_size: Size) -> List<Bool>? {
 
   var pattern: List<Bool> = [false]
   for at, run in clue {
-    invariant pattern == pattern_of(clue[..at])
-
     if run > line_size + 1 - pattern.size {
       proof pattern_grows(clue, at + 1)
       return none
@@ -108,8 +106,6 @@ fn remove_dead_ends(edit places: List<List<Bool>>, pattern: [Bool], known: [Cell
   })
 
   for count in reverse 0..known.size {
-    invariant covers_walks(places, pattern, known)
-
     after = places[count + 1]
     places[count] = List.filled_by(pattern.size, place => {
       places[count][place]

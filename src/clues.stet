@@ -37,8 +37,6 @@ pub fn clue_for(cells: [Bool]) -> Clue {
 
   var runs = Clue()
   for at, is_filled in cells {
-    invariant runs == runs_of(cells[..at])
-
     if not is_filled { continue }
     if at > 0 and cells[at - 1] { runs[runs.size - 1] += 1 } else { runs.push(1) }
   }

@@ -87,6 +87,7 @@ proof fn arrangement_is_walk(cells: [Bool], clue: [Int], known: [Cell]) {
     squeezed_grows(cells, count)
   }
 
+  // The walk only stays put at a blank that follows a blank, or that starts the line.
   prove every at in 0..cells.size {
     walk[at + 1] == walk[at] + if cells[at] or ends_filled(cells[..at]) { 1 } else { 0 }
   }
