@@ -1,4 +1,6 @@
-import ./samples { all_lines, all_marks, keeps, mark, marks, model_arrangements, model_runs }
+import ./samples {
+  all_lines, all_marks, block_at, keeps, mark, marks, model_arrangements, model_runs,
+}
 
 fn values(clue: Clue, known: Str) -> List<Cell>? {
   (try consensus(clue, marks(known))).map(cell => cell.value)
@@ -10,9 +12,6 @@ expect values([1, 1], "??#??") == marks("?.#.?")
 expect values([2], "#?#") is none
 expect values([2, 2], "????") is none
 expect values([Int.max_value(), Int.max_value()], "???") is none
-
-// Numbers the gaps and runs from the left, and says which of them holds the cell.
-fn block_at(line: [Bool], at: Size) -> Int { 2 * model_runs(line[..at + 1]).size - Int(line[at]) }
 
 fn model_consensus(valid: [List<Bool>]) -> List<Consensus>? {
   first = try valid.first()

@@ -1,3 +1,5 @@
+import random
+import ./player
 import ./samples { all_lines, all_marks, keeps, mark, marks, model_runs }
 
 // Expects that this level makes the deduction, and that the easier ones find nothing.
@@ -37,6 +39,34 @@ test "a cell that's the same whichever run or gap it's in is hard" {
 
 test "every level sees that a line is impossible" {
   expect deduce([1], marks("?#?#?"), each(Level.all)) is none
+}
+
+test "each level marks what README.md's table says, for every clue and state of up to 7 cells" {
+  size = each(0..=7)
+  level = each(Level.all)
+  states = all_marks(size)
+  for runs, lines in all_lines(size).group_by(line => model_runs(line)) {
+    clue = clues.clue_for(lines[0])
+    for known in states {
+      expect deduce(clue, known, level) == player.look_at(runs, known, level)
+    }
+  }
+}
+
+// Short lines seldom tell medium from hard, so this also counts the lines where the levels differ.
+test "each level marks what README.md's table says, on lines of up to 20 cells" {
+  var rng = random.new(each(0..4)), medium_lines = 0, hard_lines = 0
+  for _ in 0..500 {
+    (size, filled, shown) = (8 + rng.below(13), 30 + rng.below(50), rng.below(60))
+    line = List.filled_by(size, _ => rng.below(100) < filled)
+    known = line.map(cell => if rng.below(100) < shown { mark(cell) } else { Cell.undecided })
+    expected = Level.all.map(level => player.look_at(model_runs(line), known, level))
+    expect Level.all.map(level => deduce(clues.clue_for(line), known, level)) == expected
+    if expected[1] != expected[0] { medium_lines += 1 }
+    if expected[2] != expected[1] { hard_lines += 1 }
+  }
+
+  expect medium_lines >= 100 and hard_lines >= 10
 }
 
 // Every line of up to 6 cells, with each choice of its cells hidden.

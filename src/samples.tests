@@ -21,6 +21,11 @@ pub fn model_runs(line: [Bool]) -> List<Int> {
   text.words().map(word => Int(word.size))
 }
 
+// Numbers the gaps and runs from the left, and says which of them holds the cell.
+pub fn block_at(line: [Bool], at: Size) -> Int {
+  2 * model_runs(line[..at + 1]).size - Int(line[at])
+}
+
 // Reads a partly solved line, with `?` for an undecided cell.
 pub fn marks(text: Str) -> List<Cell> {
   text.bytes.map(byte => match byte {
