@@ -1,3 +1,4 @@
+import ./player
 import ./samples { picture, random_picture }
 
 fn puzzle_of(artwork: Picture) -> Puzzle {
@@ -8,15 +9,15 @@ test "a puzzle is too hard exactly when the allowed reasoning can't finish it" {
   var too_hard = 0
   for seed in 0..200 {
     puzzle = puzzle_of(random_picture(seed, 8, 8, 60))
-    least =
-      Level.all.first_where(level => boards.is_finished(solver.solve(puzzle.clues, level).board))
+    least = Level.all.first_where(level => player.can_finish(puzzle.clues, level))
     for allows in Level.all {
       verdict = check(puzzle, allows, 100)
-      expect verdict.passes() == boards.is_finished(solver.solve(puzzle.clues, allows).board)
+      expect verdict.passes() == player.can_finish(puzzle.clues, allows)
       match verdict.play {
         :fair(needs) => expect least == needs
         :too_hard(hard) => {
           expect least == hard.needs and hard.stuck.line(hard.way_on.line) == hard.way_on.before
+          expect hard.stuck.rows == player.play(puzzle.clues, allows)
           too_hard += 1
         }
         else => expect least is none

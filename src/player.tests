@@ -1,7 +1,8 @@
 // A slow model of a player, written from README.md's table of levels. It calls none of the
 // program's reasoning, and each technique writes its own marks. Keep it that way, or a level that
 // drifted would change both sides of a test.
-import ./grid { Cell }
+import ./clues { Clues }
+import ./grid { Cell, Line }
 import ./level { Level }
 import ./samples { block_at, keeps, mark }
 
@@ -83,4 +84,48 @@ fn cross_out_narrow_spaces(edit line: [Cell], clue: [Int], known: [Cell]) {
     if clue.all(run => run > space.size) { line[start..start + space.size].fill(:blank) }
     start += space.size + 1
   }
+}
+
+// The rows of a puzzle that's partly solved.
+pub type Sheet = List<List<Cell>>
+
+pub fn lines_of(clues: Clues) -> List<Line> {
+  List.filled_by(clues.rows.size, y => Line.row(y))
+    + List.filled_by(clues.columns.size, x => Line.column(x))
+}
+
+pub fn cells_of(sheet: Sheet, line: Line) -> List<Cell> {
+  match line {
+    :row(y) => sheet[y]
+    :column(x) => sheet.map(row => row[x])
+  }
+}
+
+pub fn look_along(clues: Clues, sheet: Sheet, line: Line, level: Level) -> List<Cell>? {
+  match line {
+    :row(y) => look_at(clues.rows[y], cells_of(sheet, line), level)
+    :column(x) => look_at(clues.columns[x], cells_of(sheet, line), level)
+  }
+}
+
+// Sweeps every line, from the last, until nothing changes. Returns none at an impossible line.
+pub fn play(clues: Clues, level: Level) -> Sheet? {
+  var sheet = List.filled(clues.rows.size, List.filled(clues.columns.size, Cell.undecided))
+  loop {
+    before = sheet
+    for line in lines_of(clues).reversed() {
+      for at, cell in try look_along(clues, sheet, line, level) {
+        match line {
+          :row(y) => sheet[y][at] = cell
+          :column(x) => sheet[at][x] = cell
+        }
+      }
+    }
+
+    if sheet == before { return sheet }
+  }
+}
+
+pub fn can_finish(clues: Clues, level: Level) -> Bool {
+  play(clues, level) is some(sheet) and not sheet.any(row => row.has(:undecided))
 }
