@@ -129,3 +129,29 @@ pub fn play(clues: Clues, level: Level) -> Sheet? {
 pub fn can_finish(clues: Clues, level: Level) -> Bool {
   play(clues, level) is some(sheet) and not sheet.any(row => row.has(:undecided))
 }
+
+// Counts a puzzle's solutions as far as 2, by trying each row's arrangements in turn.
+pub fn count_solutions(clues: Clues) -> Int {
+  count_from_row(
+    0,
+    clues.rows.map(clue => placements(clue, List.filled(clues.columns.size, Cell.undecided))),
+    clues.columns.map(clue => placements(clue, List.filled(clues.rows.size, Cell.undecided))),
+  )
+}
+
+type Choices = List<List<Bool>>
+
+// `columns` has the arrangements that match the rows above `y`.
+fn count_from_row(y: Size, rows: [Choices], columns: [Choices]) -> Int {
+  if columns.any(choices => choices.is_empty()) { return 0 }
+  if y == rows.size { return 1 }
+
+  var count = 0
+  for row in rows[y] {
+    matching = List.filled_by(row.size, x => columns[x].filter(column => column[y] == row[x]))
+    count += count_from_row(y + 1, rows, matching)
+    if count >= 2 { return 2 }
+  }
+
+  count
+}

@@ -1,4 +1,5 @@
 import ./clues as clue_lists { clues_for }
+import ./player
 import ./samples { all_lines, model_runs, picture, random_picture }
 
 fn solutions_of(clues: Clues, max_guesses: Size) -> Solutions {
@@ -47,6 +48,32 @@ test "it agrees with trying every picture, on the puzzles that stall" {
   }
 
   expect seen.size == 3
+}
+
+test "it counts the solutions of larger puzzles, where it has to undo several guesses" {
+  (width, height) = each((7, 7), (9, 6), (5, 10))
+  var counts_after_several_guesses = Set<Int>()
+  for seed in 0..600 {
+    var clues = clues_for(random_picture(seed, width, height, 30 + seed % 15))
+    if seed % 2 == 1 { clues.rows.swap(0, 2) }
+    expected = player.count_solutions(clues)
+    expect count_of(solutions_of(clues, 10_000)) == expected
+
+    // With few guesses it may not know, but it mustn't give another answer.
+    match count_of(solutions_of(clues, 2)) {
+      some(count) => expect count == expected
+      none => { _ = counts_after_several_guesses.add(expected) }
+    }
+  }
+
+  expect counts_after_several_guesses.size == 3
+}
+
+table count_of(solutions: Solutions) -> Int? {
+  :no_solution   => 0
+  :one           => 1
+  :several(_, _) => 2
+  :unknown       => none
 }
 
 test "it says that it doesn't know when the guesses run out" {
