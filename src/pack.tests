@@ -1,4 +1,4 @@
-import ./samples { picture }
+import ./samples { picture, random_pack }
 
 const sample = """
   // A comment
@@ -32,6 +32,11 @@ expect parse(sample) == sample_chapters()
 
 test "a byte-order mark, CR LF and indentation make no difference" {
   expect parse("\u{FEFF}" + sample.replace("\n", " \r\n\t")) == sample_chapters()
+}
+
+test "a generated pack reads back as it was written" (seed: u16) {
+  (text, chapters) = random_pack(seed)
+  expect parse(text) == chapters
 }
 
 fn error_after(before: Str, after: Str) -> (Int, Problem)? {

@@ -1,6 +1,9 @@
-// Helpers that make lines and pictures for the tests, and slow, obvious models of the rules.
+// Helpers that make lines, pictures and packs for the tests, and slow, obvious models of the rules.
 import random
+import ./clues { Clue, Clues, Run }
 import ./grid { Cell, Picture }
+import ./level { Level }
+import ./pack { Chapter, Puzzle }
 
 pub fn cells(text: Str) -> List<Bool> { text.bytes.map(byte => byte == '#') }
 
@@ -63,4 +66,69 @@ pub fn random_picture(seed: Int, width: Size, height: Size, percent: Int) -> Pic
     width,
     List.filled_by(height, _ => List.filled_by(width, _ => rng.below(100) < percent)),
   )
+}
+
+pub fn model_clues(rows: [List<Bool>]) -> Clues {
+  columns = List.filled_by(rows[0].size, x => rows.map(row => row[x]))
+  Clues { rows: rows.map(row => model_clue(row)), columns: columns.map(line => model_clue(line)) }
+}
+
+fn model_clue(line: [Bool]) -> Clue {
+  model_runs(line).map(run => Run.of(run) else panic("a word isn't empty"))
+}
+
+// Writes clues as a pack has them.
+pub fn clue_list_text(list: [Clue]) -> Text {
+  list
+    .map(clue => if clue.is_empty() { "0" } else { clue.map(run => "{run}").join(" ") })
+    .join(", ")
+}
+
+// Returns a pack's text, and the chapters that are in it. Only the first always has a puzzle.
+pub fn random_pack(seed: Int) -> (Text, List<Chapter>) {
+  var rng = random.new(u64(seed)), lines = List<Text>(), chapters = List<Chapter>()
+  for number in 0..1 + rng.below(4) {
+    var chapter = Chapter { name: "Part {number}", allows: Level.all[rng.below(3)], puzzles: [] }
+    lines += ["chapter: {chapter.name}", "allows: {chapter.allows.name}"]
+    for _ in 0..rng.below(8) + Int(number == 0) {
+      if rng.below(3) == 0 { lines += ["", "// puzzle: left out"] }
+      puzzle = random_puzzle(edit rng, lines.size + 1)
+      lines.push("puzzle: {puzzle.name}")
+      lines.push("rows: {clue_list_text(puzzle.clues.rows)}")
+      lines.push("columns: {clue_list_text(puzzle.clues.columns)}")
+      for row in puzzle.artwork.rows {
+        lines.push(row.map(is_filled => if is_filled { "#" } else { "." }).join(""))
+      }
+
+      chapter.puzzles.push(puzzle)
+    }
+
+    chapters.push(chapter)
+  }
+
+  (lines.join("\n"), chapters)
+}
+
+// Some are wide or tall enough to be drawn differently. Some have been retouched or resized, or
+// have two clues swapped.
+fn random_puzzle(edit rng: random.Rng, line_number: Int) -> Puzzle {
+  (width, height, percent) = match rng.below(8) {
+    0 => (19 + rng.below(4), 3, 70)
+    1 => (1 + rng.below(4), 9 + rng.below(4), 50)
+    else => (4 + rng.below(5), 4 + rng.below(5), 35 + rng.below(30))
+  }
+
+  var rows = random_picture(rng.below(1_000_000), width, height, percent).rows
+  var written = model_clues(rows)
+  (x, y) = (rng.below(width), rng.below(height))
+  match rng.below(16) {
+    0 => rows[y][x] = not rows[y][x]
+    1 => rows.truncate(y + 1)
+    2 => rows = rows.map(row => row + [row[x]])
+    3 | 4 => written.rows.swap(0, y)
+    else => {}
+  }
+
+  artwork = grid.of_rows(rows[0].size, rows)
+  Puzzle { name: "No. {rng.below(1000)}", line_number, clues: written, artwork }
 }
