@@ -1,5 +1,7 @@
 // These tests run the real main on a simulated machine.
 import server/scenarios { CommandResult, run_command }
+import ./proofreader { proofread }
+import ./samples { random_pack }
 
 const good_pack = """
   chapter: One
@@ -228,6 +230,48 @@ test "a damaged pack is either checked or refused" (position: u16, new_byte: u8?
       expect outcome.stderr == "" and outcome.stdout.contains(" passed, {outcome.exit_code} failed")
     }
   })
+}
+
+// Runs the tool on a generated pack, checks all that it does, and returns the report.
+fn checked_report(seed: Int, guesses: Int?) -> Text {
+  (input, chapters) = random_pack(seed)
+  outcome = run_command(if guesses is some(limit) { "--guesses {limit}" } else { "" }, input: input)
+  failed = proofread(outcome.stdout, chapters, may_give_up: guesses is not none)
+  expect outcome.exit_code == Int(failed > 0) and outcome.stderr == ""
+  outcome.stdout
+}
+
+// The generated packs have to reach every kind of thing that a report can say.
+const kinds_of_line: List<Text> = [
+  "): easy\n",
+  "): medium\n",
+  "): hard\n",
+  "): needs medium reasoning",
+  "): needs hard reasoning",
+  "(as written: multiple solutions)",
+  "The next step is hard",
+  "There's only one solution",
+  "Every way to fill in",
+  "contradict each other",
+  "has no clue",
+  "no such line",
+  "\n\n             1 ",  // This is one wide solution below another.
+  "  Out of order",
+  "Chapters out of order",
+  " 0 failed",
+]
+
+test "every line of a generated pack's report is true" with scenarios {
+  set_time_limit(120s)
+  with_tool(() => {
+    var reports = ""
+    for seed in 0..100 { reports.add(checked_report(seed, none)) }
+    expect kinds_of_line.filter(kind => not reports.contains(kind)) == []
+  })
+}
+
+test "a report is still true when there are few guesses" (seed: u16) with scenarios {
+  with_tool(() => { _ = checked_report(seed, seed % 4) })
 }
 
 const example_pack: [u8] = embed "../examples/pack.txt"

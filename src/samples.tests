@@ -109,23 +109,37 @@ pub fn random_pack(seed: Int) -> (Text, List<Chapter>) {
   (lines.join("\n"), chapters)
 }
 
-// Some are wide or tall enough to be drawn differently. Some have been retouched or resized, or
-// have two clues swapped.
-fn random_puzzle(edit rng: random.Rng, line_number: Int) -> Puzzle {
-  (width, height, percent) = match rng.below(8) {
-    0 => (19 + rng.below(4), 3, 70)
-    1 => (1 + rng.below(4), 9 + rng.below(4), 50)
-    else => (4 + rng.below(5), 4 + rng.below(5), 35 + rng.below(30))
-  }
+// Only about one random picture in 1,000 needs hard reasoning.
+const hard_pictures: List<Text> = [
+  "#.####. ..#.... #.###.. ####..# .#..##.",
+  "...### ..##.. ..##.# ...##. ###...",
+  "##..# #...# ..#.. .#### #...# ..#..",
+  "#...###. ##..###. ....##.. ...#...# #.##.#..",
+]
 
-  var rows = random_picture(rng.below(1_000_000), width, height, percent).rows
+// Some are wide or tall enough to be drawn differently, and the sparse ones tend to stall.
+fn varied_picture(edit rng: random.Rng) -> Picture {
+  seed = rng.below(1_000_000)
+  match rng.below(10) {
+    0 => random_picture(seed, 19 + rng.below(4), 3, 70)
+    1 => random_picture(seed, 1 + rng.below(4), 9 + rng.below(4), 50)
+    2 => picture(hard_pictures[seed % hard_pictures.size])
+    3 | 4 => random_picture(seed, 4 + rng.below(3), 4 + rng.below(3), 25)
+    else => random_picture(seed, 4 + rng.below(5), 4 + rng.below(5), 35 + rng.below(30))
+  }
+}
+
+// Some have been retouched or resized since their clues were written, or have a wrong clue.
+fn random_puzzle(edit rng: random.Rng, line_number: Int) -> Puzzle {
+  var rows = varied_picture(edit rng).rows
   var written = model_clues(rows)
-  (x, y) = (rng.below(width), rng.below(height))
+  (x, y) = (rng.below(rows[0].size), rng.below(rows.size))
   match rng.below(16) {
     0 => rows[y][x] = not rows[y][x]
     1 => rows.truncate(y + 1)
     2 => rows = rows.map(row => row + [row[x]])
-    3 | 4 => written.rows.swap(0, y)
+    3 => written.rows.swap(0, y)
+    4 => written.columns[x].push(1)
     else => {}
   }
 
