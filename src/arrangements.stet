@@ -4,7 +4,7 @@
 // is `.##.#.`. An arrangement is then a walk along the pattern, which moves on one place for each
 // cell, except that it may stay on a blank. Two sweeps of the line find the places where a valid
 // walk can be at each cell.
-part proofs/arrangements
+part proofs/arrangements, proofs/walks
 
 import ./clues { Clue, ends_filled, runs_of }
 import ./grid { Cell }
@@ -18,6 +18,17 @@ pub spec fn agrees(cells: [Bool], known: [Cell]) -> Bool {
   cells.size == known.size and every at in 0..cells.size { known[at].allows(cells[at]) }
 }
 
+pub spec fn has_arrangement(clue: [Int], known: [Cell]) -> Bool {
+  any cells: [Bool] { is_arrangement(cells, clue, known) }
+}
+
+// No two arrangements differ at this cell.
+pub spec fn is_forced(clue: [Int], known: [Cell], at: Int) -> Bool {
+  0 <= at < known.size and every a: [Bool], b: [Bool] {
+    if is_arrangement(a, clue, known) and is_arrangement(b, clue, known) { a[at] == b[at] }
+  }
+}
+
 // `value` is undecided if the arrangements differ at this cell. A cell is pinned if they all put it
 // in the very same run, or in the very same gap.
 pub data Consensus { value: Cell, is_pinned: Bool }
@@ -28,6 +39,13 @@ pub fn consensus(clue: Clue, known: [Cell]) -> List<Consensus>? {
   claim every cells: [Bool] {
     if is_arrangement(cells, clue, known) {
       result is some(found) and every at in 0..cells.size { found[at].value.allows(cells[at]) }
+    }
+  }
+
+  // It misses nothing.
+  claim if result is some(found) {
+    has_arrangement(clue, known) and every at in 0..known.size {
+      (found[at].value != :undecided) == is_forced(clue, known, at)
     }
   }
 
@@ -45,6 +63,14 @@ pub fn consensus(clue: Clue, known: [Cell]) -> List<Consensus>? {
   var places = reachable_places(pattern, known)
   remove_dead_ends(edit places, pattern, known)
   if not places[0][0] { return none }
+
+  proof place_has_arrangement(places, clue, known, 0, 0)
+  prove every at in 0..known.size {
+    is_forced(clue, known, at) == has_one_value(pattern, places[at + 1])
+  } by {
+    places_show_forced(places, clue, known, at)
+  }
+
   List.filled_by(known.size, at => consensus_at(pattern, places[at + 1]))
 }
 
@@ -74,6 +100,7 @@ pub fn spell_out(clue: Clue, line_size: Size) -> List<Bool>? {
 fn reachable_places(pattern: [Bool], known: [Cell]) -> List<List<Bool>> {
   require pattern.size > 0
   claim covers_walks(result, pattern, known)
+  claim leads_back(result, pattern, known)
 
   var places: List<List<Bool>> = [List.filled_by(pattern.size, place => place == 0)]
   for at, cell in known {
@@ -83,6 +110,8 @@ fn reachable_places(pattern: [Bool], known: [Cell]) -> List<List<Bool>> {
         every count in 0..at + 1 { places[count][walk[count]] }
       }
     }
+
+    invariant every count in 0..at + 1 { row_leads_back(places, pattern, known, count) }
 
     before = places[at]
     after = List.filled_by(pattern.size, place => {
@@ -99,13 +128,19 @@ fn reachable_places(pattern: [Bool], known: [Cell]) -> List<List<Bool>> {
 // Keeps only the places from which a walk can go on to finish the last run.
 fn remove_dead_ends(edit places: List<List<Bool>>, pattern: [Bool], known: [Cell]) {
   proved require covers_walks(places, pattern, known)
+  proved require leads_back(places, pattern, known)
   claim covers_walks(places, pattern, known)
+  claim leads_back(places, pattern, known) and leads_on(places, pattern)
 
   places[known.size] = List.filled_by(pattern.size, place => {
     places[known.size][place] and place >= pattern.size - 2
   })
 
   for count in reverse 0..known.size {
+    invariant covers_walks(places, pattern, known)
+    invariant leads_back(places, pattern, known)
+    invariant every later in count..places.size { row_leads_on(places, pattern, later) }
+
     after = places[count + 1]
     places[count] = List.filled_by(pattern.size, place => {
       places[count][place]
@@ -120,6 +155,8 @@ fn consensus_at(pattern: [Bool], is_possible: [Bool]) -> Consensus {
   claim every place in 0..pattern.size {
     if is_possible[place] { result.value.allows(pattern[place]) }
   }
+
+  claim (result.value != :undecided) == has_one_value(pattern, is_possible)
 
   first = is_possible.find(true) else panic("a valid walk passes through every cell")
   value: Cell = if pattern[first] { :filled } else { :blank }

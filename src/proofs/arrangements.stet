@@ -2,7 +2,7 @@
 part of arrangements
 
 spec fn pattern_of(runs: [Int]) -> [Bool] {
-  claim result.size > 0 and not result[result.size - 1]
+  claim result.size > 0 and not result[0] and not result[result.size - 1]
 
   run = runs.last() else return [false]
   pattern_of(runs[..runs.size - 1]) + range_list(0, run).map(_ => true) + [false]
