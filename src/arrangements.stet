@@ -29,6 +29,20 @@ pub spec fn is_forced(clue: [Int], known: [Cell], at: Int) -> Bool {
   }
 }
 
+// No two arrangements put this cell in different runs or gaps.
+pub spec fn stays_in_block(clue: [Int], known: [Cell], at: Int) -> Bool {
+  0 <= at < known.size and every a: [Bool], b: [Bool] {
+    if is_arrangement(a, clue, known) and is_arrangement(b, clue, known) {
+      block_of(a, at) == block_of(b, at)
+    }
+  }
+}
+
+// Numbers the gaps and runs from the left, and says which of them holds the cell.
+spec fn block_of(cells: [Bool], at: Int) -> Int {
+  if 0 <= at < cells.size { 2 * runs_of(cells[..at + 1]).size - Int(cells[at]) } else { 0 }
+}
+
 // `value` is undecided if the arrangements differ at this cell. A cell is pinned if they all put it
 // in the very same run, or in the very same gap.
 pub data Consensus { value: Cell, is_pinned: Bool }
@@ -46,6 +60,7 @@ pub fn consensus(clue: Clue, known: [Cell]) -> List<Consensus>? {
   claim if result is some(found) {
     has_arrangement(clue, known) and every at in 0..known.size {
       (found[at].value != :undecided) == is_forced(clue, known, at)
+        and found[at].is_pinned == stays_in_block(clue, known, at)
     }
   }
 
@@ -67,8 +82,10 @@ pub fn consensus(clue: Clue, known: [Cell]) -> List<Consensus>? {
   proof place_has_arrangement(places, clue, known, 0, 0)
   prove every at in 0..known.size {
     is_forced(clue, known, at) == has_one_value(pattern, places[at + 1])
+      and stays_in_block(clue, known, at) == has_one_block(pattern, places[at + 1])
   } by {
     places_show_forced(places, clue, known, at)
+    places_show_block(places, clue, known, at)
   }
 
   List.filled_by(known.size, at => consensus_at(pattern, places[at + 1]))
@@ -157,11 +174,26 @@ fn consensus_at(pattern: [Bool], is_possible: [Bool]) -> Consensus {
   }
 
   claim (result.value != :undecided) == has_one_value(pattern, is_possible)
+  claim result.is_pinned == has_one_block(pattern, is_possible)
 
   first = is_possible.find(true) else panic("a valid walk passes through every cell")
   value: Cell = if pattern[first] { :filled } else { :blank }
   var has_left_block = false, is_pinned = true
   for place in first..pattern.size {
+    invariant every seen in 0..place {
+      if is_possible[seen] { pattern[seen] == pattern[first] }
+    }
+
+    invariant is_pinned == every seen in 0..place {
+      if is_possible[seen] { block_of(pattern, seen) == block_of(pattern, first) }
+    }
+
+    spec blocks_passed = block_of(pattern, max(first, place - 1)) - block_of(pattern, first)
+
+    invariant blocks_passed >= 0 and has_left_block == (blocks_passed > 0)
+
+    proof next_block(pattern, place)
+
     if pattern[place] != pattern[first] {
       if is_possible[place] { return Consensus { value: :undecided, is_pinned: false } }
       has_left_block = true

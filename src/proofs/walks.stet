@@ -197,8 +197,10 @@ proof fn arrangement_has_place(
 
   spec place = walk_of(cells)[at + 1]
   claim has_place(places, at + 1, place) and pattern_of(clue)[place] == cells[at]
+  claim block_of(pattern_of(clue), place) == block_of(cells, at)
 
   arrangement_is_walk(cells, clue, known)
+  walk_keeps_runs(walk_of(cells), pattern_of(clue), known, cells, at + 1)
 }
 
 spec fn has_one_value(pattern: [Bool], is_possible: [Bool]) -> Bool {
@@ -228,6 +230,48 @@ proof fn places_show_forced(places: [List<Bool>], clue: [Int], known: [Cell], at
   if has_one_value(pattern, is_possible) {
     prove every a: [Bool], b: [Bool] {
       if is_arrangement(a, clue, known) and is_arrangement(b, clue, known) { a[at] == b[at] }
+    } by {
+      arrangement_has_place(places, clue, known, a, at)
+      arrangement_has_place(places, clue, known, b, at)
+    }
+  }
+}
+
+proof fn next_block(cells: [Bool], at: Int) {
+  claim if 0 < at < cells.size {
+    block_of(cells, at) == block_of(cells, at - 1) + Int(cells[at] != cells[at - 1])
+  }
+}
+
+spec fn has_one_block(pattern: [Bool], is_possible: [Bool]) -> Bool {
+  every a in 0..is_possible.size {
+    every b in 0..is_possible.size {
+      if is_possible[a] and is_possible[b] { block_of(pattern, a) == block_of(pattern, b) }
+    }
+  }
+}
+
+proof fn places_show_block(places: [List<Bool>], clue: [Int], known: [Cell], at: Int) {
+  require is_exact(places, clue, known), 0 <= at < known.size
+  claim stays_in_block(clue, known, at) == has_one_block(pattern_of(clue), places[at + 1])
+
+  (pattern, is_possible) = (pattern_of(clue), places[at + 1])
+  if stays_in_block(clue, known, at) {
+    prove every a in 0..pattern.size {
+      every b in 0..pattern.size {
+        if is_possible[a] and is_possible[b] { block_of(pattern, a) == block_of(pattern, b) }
+      }
+    } by {
+      place_has_arrangement(places, clue, known, at + 1, a)
+      place_has_arrangement(places, clue, known, at + 1, b)
+    }
+  }
+
+  if has_one_block(pattern, is_possible) {
+    prove every a: [Bool], b: [Bool] {
+      if is_arrangement(a, clue, known) and is_arrangement(b, clue, known) {
+        block_of(a, at) == block_of(b, at)
+      }
     } by {
       arrangement_has_place(places, clue, known, a, at)
       arrangement_has_place(places, clue, known, b, at)
