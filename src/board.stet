@@ -11,6 +11,15 @@ pub spec fn fits(picture: Picture, board: Board) -> Bool {
     and every y in 0..board.rows.size { agrees(picture.rows[y], board.rows[y]) }
 }
 
+// This is empty if the board has no such line.
+pub spec fn marks_along(board: Board, line: Line) -> [Cell] {
+  if not board.has_line(line) { return [] }
+  match line {
+    :row(y) => board.rows[y]
+    :column(x) => board.rows.map(row => row[x])
+  }
+}
+
 pub fn empty(width: Size, height: Size) -> Board {
   grid.of_rows(width, List.filled(height, List.filled(width, Cell.undecided)))
 }

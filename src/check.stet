@@ -6,6 +6,7 @@ import ./level { Level }
 import ./pack { Puzzle }
 import ./search { Solutions }
 import ./solver { Step }
+import ./standstill { is_standstill }
 
 // What happens to a player who has only the clues, even if they're stale.
 pub type Play = fair(Level) | too_hard(TooHard) | stalled(Board, Solutions) | impossible(Line)
@@ -58,6 +59,11 @@ fn play(written: Clues, allows: Level, max_guesses: Size) -> Play {
     every picture: Picture {
       if is_solution(picture, written) { fits(picture, hard.stuck) }
     }
+  }
+
+  // A player is said to have to guess only when no row or column can decide another cell.
+  claim if result is :stalled(board, _) {
+    is_standstill(board, written, :hard) and not boards.is_finished(board)
   }
 
   claim if result is :impossible(_) {
