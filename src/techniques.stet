@@ -1,6 +1,9 @@
 // README.md's table of levels, as the definitions that the claims use. None of this is built. Keep
 // it apart from deduce.stet, so that a slip there can't change both.
-import ./arrangements { has_arrangement, is_forced, stays_in_block }
+part proofs/techniques
+
+import ./arrangements { agrees, has_arrangement, is_arrangement, is_forced, stays_in_block }
+import ./clues { runs_of }
 import ./grid { Cell }
 import ./level { Level }
 
@@ -54,4 +57,29 @@ pub spec fn joined_to_ends(known: [Cell]) -> [Cell] {
 spec fn is_in_middle(known: [Cell], at: Int) -> Bool {
   (any left, cell in known { left < at and cell == :undecided })
     and (any right, cell in known { right > at and cell == :undecided })
+}
+
+pub spec fn has_marks_of(more: [Cell], fewer: [Cell]) -> Bool {
+  more.size == fewer.size and every at, cell in fewer { cell == :undecided or more[at] == cell }
+}
+
+// A cell that a player could mark can still be marked when more is known, and at any harder level.
+pub proof fn no_deduction_is_lost(
+  clue: [Int],
+  more: [Cell],
+  fewer: [Cell],
+  at: Int,
+  easier: Level,
+  harder: Level,
+) {
+  require has_arrangement(clue, more), has_marks_of(more, fewer), not easier.is_harder_than(harder)
+  claim if can_mark(clue, fewer, at, easier) and more[at] == :undecided {
+    can_mark(clue, more, at, harder)
+  }
+
+  stays_obvious(clue, more, fewer, at)
+  ends_grow(more, fewer)
+  arrangements_narrow(clue, more, fewer, at)
+  arrangements_narrow(clue, more, joined_to_ends(fewer), at)
+  arrangements_narrow(clue, joined_to_ends(more), joined_to_ends(fewer), at)
 }
