@@ -29,3 +29,10 @@ pub fn undecided_count(board: Board) -> Int {
 }
 
 pub fn is_finished(board: Board) -> Bool { board.rows.all(row => not row.has(:undecided)) }
+
+// The cells that are marked as filled.
+pub fn picture_of(board: Board) -> Picture {
+  claim fits(result, board)
+
+  grid.of_rows(board.width, board.rows.map(row => row.map(cell => cell == :filled)))
+}

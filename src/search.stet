@@ -63,7 +63,7 @@ pub fn find_solutions(clues: Clues, stalled: Board, max_guesses: Size) -> Soluti
 fn checked_solution(finished: Board, written: Clues) -> Picture {
   claim is_solution(result, written)
 
-  picture = grid.of_rows(finished.width, finished.rows.map(row => row.map(cell => cell == :filled)))
+  picture = board.picture_of(finished)
   if not clues.stale_clues(written, picture).is_empty() {
     panic("a finished board with no impossible line matches its clues")
   }
