@@ -1,12 +1,12 @@
 // Decides what's wrong with each puzzle of a pack.
 import ./board as boards { Board, fits }
 import ./clues { Clues, StaleClue, is_solution }
+import ./game { can_finish, is_stuck }
 import ./grid { Line, Picture }
 import ./level { Level }
 import ./pack { Puzzle }
 import ./search { Solutions }
 import ./solver { Step }
-import ./standstill { is_standstill }
 
 // What happens to a player who has only the clues, even if they're stale.
 pub type Play = fair(Level) | too_hard(TooHard) | stalled(Board, Solutions) | impossible(Line)
@@ -62,8 +62,24 @@ fn play(written: Clues, allows: Level, max_guesses: Size) -> Play {
   }
 
   // A player is said to have to guess only when no row or column can decide another cell.
-  claim if result is :stalled(board, _) {
-    is_standstill(board, written, :hard) and not boards.is_finished(board)
+  claim if result is :stalled(board, _) { is_stuck(board, written, :hard) }
+
+  // A puzzle is too hard exactly when the allowed reasoning can't finish it, and some other can.
+  claim (result is :fair(_)) == can_finish(written, allows)
+  claim (result is :too_hard(_)) == (can_finish(written, :hard) and not can_finish(written, allows))
+
+  // Its level is the easiest that can finish it.
+  claim if result is :fair(needs) | :too_hard(TooHard { needs, .. }) {
+    every level: Level {
+      can_finish(written, level) == not needs.is_harder_than(level)
+    }
+  }
+
+  // The board that's shown is where a player gets stuck, and the way on starts from it.
+  claim if result is :too_hard(hard) {
+    is_stuck(hard.stuck, written, allows)
+      and hard.way_on.is_valid(written)
+      and hard.way_on.before == boards.marks_along(hard.stuck, hard.way_on.line)
   }
 
   claim if result is :impossible(_) {
@@ -72,12 +88,21 @@ fn play(written: Clues, allows: Level, max_guesses: Size) -> Play {
 
   attempt = solver.solve(written, :hard)
   if attempt.impossible_line is some(line) { return :impossible(line) }
+  proof game.one_game_decides(attempt.board, written, :hard)
   if not boards.is_finished(attempt.board) {
     return :stalled(attempt.board, search.find_solutions(written, attempt.board, max_guesses))
+  }
+
+  prove every stuck: Board, level: Level {
+    if is_stuck(stuck, written, level) { not can_finish(written, level) }
+  } by {
+    game.one_game_decides(stuck, written, level)
   }
 
   needs = attempt.level()
   way_on =
     attempt.steps.first_where(step => step.level.is_harder_than(allows)) else return :fair(needs)
-  :too_hard(TooHard { needs, stuck: solver.solve(written, allows).board, way_on })
+  stuck = solver.solve(written, allows).board
+  proof game.all_games_stop_together(stuck, written, allows)
+  :too_hard(TooHard { needs, stuck, way_on })
 }

@@ -16,6 +16,13 @@ pub spec fn can_finish(clues: Clues, level: Level) -> Bool {
     and (any board: Board { can_reach(board, clues, level) and boards.is_finished(board) })
 }
 
+// A player at this level can get this far and no further, and there are cells left to decide.
+pub spec fn is_stuck(board: Board, clues: Clues, level: Level) -> Bool {
+  can_reach(board, clues, level)
+    and is_standstill(board, clues, level)
+    and not boards.is_finished(board)
+}
+
 pub spec fn can_reach(board: Board, clues: Clues, level: Level) -> Bool {
   opaque
   any game: Game { leads_to(game.boards, board, clues, level) }
@@ -26,7 +33,9 @@ spec data Game { boards: List<Board> }
 // The first board is empty, and each one after it is a move from the one before.
 spec fn leads_to(earlier: [Board], board: Board, clues: Clues, level: Level) -> Bool {
   last = earlier.last() else return is_unmarked(board, clues)
-  leads_to(earlier[..earlier.size - 1], last, clues, level) and is_move(last, board, clues, level)
+  leads_to(earlier[..earlier.size - 1], last, clues, level) and any used: Level {
+    not used.is_harder_than(level) and is_move(last, board, clues, used)
+  }
 }
 
 pub spec fn is_unmarked(board: Board, clues: Clues) -> Bool {
@@ -59,6 +68,32 @@ pub spec fn includes(more: Board, fewer: Board) -> Bool {
     and every y in 0..fewer.rows.size { has_marks_of(more.rows[y], fewer.rows[y]) }
 }
 
+pub proof fn game_starts(board: Board, clues: Clues) {
+  require is_unmarked(board, clues)
+  claim every level: Level { can_reach(board, clues, level) }
+
+  prove every level: Level { can_reach(board, clues, level) } by {
+    game_reaches(Game { boards: [] }, board, clues, level)
+  }
+}
+
+pub proof fn game_goes_on(before: Board, after: Board, clues: Clues, used: Level) {
+  spec is_legal = is_move(before, after, clues, used)
+  claim every level: Level {
+    if is_legal and can_reach(before, clues, level) and not used.is_harder_than(level) {
+      can_reach(after, clues, level)
+    }
+  }
+
+  prove every game: Game, level: Level {
+    if is_legal and leads_to(game.boards, before, clues, level) and not used.is_harder_than(level) {
+      can_reach(after, clues, level)
+    }
+  } by {
+    game_reaches(Game { boards: game.boards + [before] }, after, clues, level)
+  }
+}
+
 // No order of play gets past a standstill, at its level or an easier one.
 pub proof fn no_game_gets_further(
   reached: Board,
@@ -75,6 +110,20 @@ pub proof fn no_game_gets_further(
     if leads_to(game.boards, reached, clues, easier) { includes(stop, reached) }
   } by {
     game_stays_within(game.boards, reached, stop, clues, easier, harder)
+  }
+}
+
+pub proof fn all_games_stop_together(stop: Board, clues: Clues, level: Level) {
+  require can_reach(stop, clues, level), is_standstill(stop, clues, level)
+  claim every other: Board {
+    if can_reach(other, clues, level) and is_standstill(other, clues, level) { other == stop }
+  }
+
+  prove every other: Board {
+    if can_reach(other, clues, level) and is_standstill(other, clues, level) { other == stop }
+  } by {
+    no_game_gets_further(other, stop, clues, level, level)
+    no_game_gets_further(stop, other, clues, level, level)
   }
 }
 

@@ -4,12 +4,24 @@ import ./arrangements { agrees, is_arrangement }
 import ./board as boards { Board, fits, marks_along }
 import ./clues { Clues, is_solution }
 import ./deduce { deduce }
+import ./game { can_reach, is_deduced }
 import ./grid { Cell, Line, Picture }
 import ./level { Level }
 import ./standstill { is_line_exhausted, is_sized_for, is_standstill }
 
 // A deduction that marked at least one cell of a line.
 pub data Step { line: Line, level: Level, before: List<Cell>, after: List<Cell> }
+
+// The step marks something, and its level can make each of its marks.
+pub spec fn Step.is_valid(self, clues: Clues) -> Bool {
+  @after != @before and follows(@after, @before, clues, @line, @level)
+}
+
+spec fn follows(after: [Cell], before: [Cell], clues: Clues, line: Line, level: Level) -> Bool {
+  clues.get(line) is some(clue) and after.size == before.size and every at, mark in after {
+    mark == before[at] or is_deduced(mark, clue, before, at, level)
+  }
+}
 
 // How far the reasoning got. It stops early at a line that has no valid arrangement left.
 pub data Attempt { board: Board, steps: List<Step>, impossible_line: Line? }
@@ -27,11 +39,28 @@ pub fn solve(clues: Clues, hardest: Level) -> Attempt {
   // It doesn't stop while any line has more to give.
   claim if result.impossible_line is none { is_standstill(result.board, clues, hardest) }
 
+  claim can_reach(result.board, clues, hardest)
+  claim are_easiest_first(result.steps, result.board, clues)
+
   (width, height) = (clues.columns.size, clues.rows.size)
   var board = boards.empty(width, height), steps = List<Step>()
   var agenda = Agenda(width, height, hardest)
+  proof game.game_starts(board, clues)
   impossible_line = work_through(edit agenda, clues, edit board, edit steps)
   Attempt { board, steps, impossible_line }
+}
+
+// Each level either reaches the board by itself, or was stuck when the first harder step was taken.
+spec fn are_easiest_first(steps: [Step], board: Board, clues: Clues) -> Bool {
+  (every step in steps { step.is_valid(clues) }) and every level: Level {
+    if steps.first_where(step => step.level.is_harder_than(level)) is some(harder) {
+      any stuck: Board {
+        game.is_stuck(stuck, clues, level) and marks_along(stuck, harder.line) == harder.before
+      }
+    } else {
+      can_reach(board, clues, level)
+    }
+  }
 }
 
 // The agenda starts each line from the easiest level, and has all that could still mark a cell.
@@ -44,6 +73,13 @@ spec fn is_thorough(agenda: Agenda, clues: Clues, board: Board) -> Bool {
         agenda.is_waiting(line, level) or is_line_exhausted(board, clues, line, level)
       }
     }
+}
+
+// This holds throughout a solve. It doesn't in a search, whose board has guesses on it.
+spec fn is_orderly(agenda: Agenda, clues: Clues, board: Board, steps: [Step]) -> Bool {
+  is_thorough(agenda, clues, board)
+    and can_reach(board, clues, agenda.hardest)
+    and are_easiest_first(steps, board, clues)
 }
 
 // Makes deductions until the agenda is empty. If it meets an impossible line, it returns that.
@@ -59,16 +95,24 @@ pub fn work_through(
     }
   }
 
-  claim if is_thorough(old agenda, clues, old board) and result is none {
-    is_standstill(board, clues, agenda.hardest)
+  spec was_orderly = is_orderly(old agenda, clues, old board, old steps)
+  claim if was_orderly {
+    can_reach(board, clues, agenda.hardest) and are_easiest_first(steps, board, clues)
   }
+
+  claim if was_orderly and result is none { is_standstill(board, clues, agenda.hardest) }
 
   while agenda.next() is some((line, level)) {
     invariant every picture: Picture {
       if is_solution(picture, clues) and fits(picture, old board) { fits(picture, board) }
     }
 
-    invariant if is_thorough(old agenda, clues, old board) { is_thorough(agenda, clues, board) }
+    invariant if was_orderly { is_orderly(agenda, clues, board, steps) }
+
+    spec start = board
+    prove every easier: Level {
+      if was_orderly and level.is_harder_than(easier) { is_standstill(start, clues, easier) }
+    }
 
     before = board.line(line)
     after = deduce_on_board(clues, edit board, line, level) else return line
@@ -90,6 +134,8 @@ pub fn work_through(
       if cell != before[at] { agenda.revisit(line.crossing(at)) }
     }
 
+    proof game.game_goes_on(start, board, clues, level)
+    prove not boards.is_finished(start) and marks_along(start, line) == before
     steps.push(Step { line, level, before, after })
   }
 
@@ -110,6 +156,14 @@ fn deduce_on_board(clues: Clues, edit board: Board, line: Line, level: Level) ->
   claim if result is some(after) and after == before {
     board == old board and is_line_exhausted(board, clues, line, level)
   }
+
+  claim if result is none { board == old board }
+  claim if result is some(after) {
+    follows(after, before, clues, line, level)
+      and (after == before or not boards.is_finished(old board))
+  }
+
+  claim if is_sized_for(board, clues) { game.is_move(old board, board, clues, level) }
 
   // Another line only changes where it crosses a new mark.
   claim if result is some(after) {
@@ -134,4 +188,10 @@ fn deduce_on_board(clues: Clues, edit board: Board, line: Line, level: Level) ->
 }
 
 // The hardest reasoning that any step needed.
-pub fn Attempt.level(self) -> Level { @steps.max_by(step => Int(step.level))?.level else :easy }
+pub fn Attempt.level(self) -> Level {
+  claim every level: Level {
+    result.is_harder_than(level) == any step in @steps { step.level.is_harder_than(level) }
+  }
+
+  @steps.max_by(step => Int(step.level))?.level else :easy
+}

@@ -1,6 +1,11 @@
 // Shows that a game never leaves the marks of a standstill, and that a finished one is a solution.
 part of game
 
+proof fn game_reaches(game: Game, board: Board, clues: Clues, level: Level) {
+  require leads_to(game.boards, board, clues, level)
+  claim can_reach(board, clues, level)
+}
+
 proof fn mark_stays_within(
   mark: Cell,
   clue: [Int],
@@ -60,7 +65,13 @@ proof fn game_stays_within(
 
   if earlier.last() is some(last) {
     game_stays_within(earlier[..earlier.size - 1], last, stop, clues, easier, harder)
-    move_stays_within(last, reached, stop, clues, easier, harder)
+    prove every used: Level {
+      if not used.is_harder_than(easier) and is_move(last, reached, clues, used) {
+        includes(stop, reached)
+      }
+    } by {
+      move_stays_within(last, reached, stop, clues, used, harder)
+    }
   }
 }
 
