@@ -82,7 +82,13 @@ fn play(written: Clues, allows: Level, max_guesses: Size) -> Play {
       and hard.way_on.before == boards.marks_along(hard.stuck, hard.way_on.line)
   }
 
-  claim if result is :impossible(_) {
+  claim if result is :stalled(_, :one) {
+    any only: Picture {
+      every picture: Picture { is_solution(picture, written) == (picture == only) }
+    }
+  }
+
+  claim if result is :impossible(_) | :stalled(_, :no_solution) {
     every picture: Picture { not is_solution(picture, written) }
   }
 

@@ -1,10 +1,10 @@
 // Finds out why a puzzle stalled, by guessing. Like the solver, it's given only the clues.
 import ./agenda { Agenda }
-import ./board { Board }
+import ./board { Board, fits }
 import ./clues { Clues, is_solution }
 import ./grid { Picture }
 import ./odds { Odds }
-import ./solver { Step }
+import ./solver { Step, fits_after_undo }
 
 // The odds need time to settle before the first guess, and then keep up at one round for each.
 const warm_up_rounds = 30
@@ -23,10 +23,43 @@ type Branch { guess: Guess, step_count: Size }
 // `steps` has every change to the board, so that it can be undone.
 type Search { board: Board, odds: Odds, steps: List<Step> = [], branches: List<Branch> = [] }
 
+// The picture is on the side of some guess that's still to be tried.
+spec fn Search.will_come_back_to(self, picture: Picture) -> Bool {
+  opaque
+  any branch in @branches {
+    fits_after_undo(picture, @board, @steps, branch.step_count)
+      and has_cell(picture, branch.guess.x, branch.guess.y, not branch.guess.is_filled)
+  }
+}
+
+spec fn Search.has_branches_in_order(self) -> Bool {
+  every later, branch in @branches {
+    branch.step_count <= @steps.size
+      and every earlier in 0..later { @branches[earlier].step_count <= branch.step_count }
+  }
+}
+
+spec fn has_cell(picture: Picture, x: Size, y: Size, is_filled: Bool) -> Bool {
+  y < picture.rows.size and x < picture.width and picture.rows[y][x] == is_filled
+}
+
 // Looks for two solutions that extend `stalled`, a board on which no line can be taken further.
 pub fn find_solutions(clues: Clues, stalled: Board, max_guesses: Size) -> Solutions {
   claim if result is :several(first, second) {
     first != second and is_solution(first, clues) and is_solution(second, clues)
+  }
+
+  // It only says that there's no solution, or just one, when it has ruled out all the others.
+  claim if result is :no_solution {
+    every picture: Picture { not (is_solution(picture, clues) and fits(picture, stalled)) }
+  }
+
+  claim if result is :one {
+    any only: Picture {
+      is_solution(only, clues) and every picture: Picture {
+        if is_solution(picture, clues) and fits(picture, stalled) { picture == only }
+      }
+    }
   }
 
   var search = Search { board: stalled, odds: Odds(stalled.width, stalled.rows.size) }
@@ -35,12 +68,19 @@ pub fn find_solutions(clues: Clues, stalled: Board, max_guesses: Size) -> Soluti
   var found: Picture? = none, guess_count = 0, is_consistent = true
   loop {
     invariant if found is some(picture) { is_solution(picture, clues) }
+    invariant search.has_branches_in_order()
+    invariant every picture: Picture {
+      if is_solution(picture, clues) and fits(picture, stalled) {
+        found == picture
+          or (is_consistent and fits(picture, search.board))
+          or search.will_come_back_to(picture)
+      }
+    }
 
     if is_consistent and search.next_guess(clues) is some(guess) {
       if guess_count == max_guesses { return :unknown }
       guess_count += 1
-      search.branches.push(Branch { guess, step_count: search.steps.size })
-      is_consistent = search.assume(clues, guess.x, guess.y, guess.is_filled)
+      is_consistent = search.branch_on(clues, guess)
       continue
     }
 
@@ -54,14 +94,19 @@ pub fn find_solutions(clues: Clues, stalled: Board, max_guesses: Size) -> Soluti
       found = solution
     }
 
-    branch = search.branches.pop() else return if found is none { :no_solution } else { :one }
-    search.undo_to(branch.step_count)
-    is_consistent = search.assume(clues, branch.guess.x, branch.guess.y, not branch.guess.is_filled)
+    if search.branches.is_empty() {
+      return if found is none { :no_solution } else { :one }
+    }
+
+    is_consistent = search.backtrack(clues)
   }
 }
 
 fn checked_solution(finished: Board, written: Clues) -> Picture {
   claim is_solution(result, written)
+  claim every other: Picture {
+    if board.is_finished(finished) and fits(other, finished) { other == result }
+  }
 
   picture = board.picture_of(finished)
   if not clues.stale_clues(written, picture).is_empty() {
@@ -73,10 +118,18 @@ fn checked_solution(finished: Board, written: Clues) -> Picture {
 
 // Returns the safest guess, or none if the board is finished.
 fn Search.next_guess(edit self, clues: Clues) -> Guess? {
+  claim (result is none) == board.is_finished(@board)
+
   @odds.refine(clues, @board)
   var safest: Guess? = none
   for y, row in @board.rows {
+    invariant (safest is none) == @board.rows[..y].all(above => not above.has(:undecided))
+
     for x, cell in row {
+      invariant (safest is none)
+        == (@board.rows[..y].all(above => not above.has(:undecided))
+          and not row[..x].has(:undecided))
+
       if cell != :undecided { continue }
       chance = @odds.chance_filled(x, y)
       confidence = max(chance, 1.0 - chance)
@@ -88,8 +141,61 @@ fn Search.next_guess(edit self, clues: Clues) -> Guess? {
   safest
 }
 
+// Makes a guess, and keeps its opposite for later. Returns false if a line becomes impossible.
+fn Search.branch_on(edit self, clues: Clues, guess: Guess) -> Bool {
+  proved require @has_branches_in_order()
+  claim @has_branches_in_order()
+  claim every picture: Picture {
+    if is_solution(picture, clues)
+        and (fits(picture, old @board) or (old self).will_come_back_to(picture)) {
+      (result and fits(picture, @board)) or @will_come_back_to(picture)
+    }
+  }
+
+  prove every picture: Picture {
+    if fits(picture, @board) { fits_after_undo(picture, @board, @steps, @steps.size) }
+  }
+
+  @branches.push(Branch { guess, step_count: @steps.size })
+  @assume(clues, guess.x, guess.y, guess.is_filled)
+}
+
+// Undoes the latest guess, and tries its opposite. Returns false if a line becomes impossible.
+fn Search.backtrack(edit self, clues: Clues) -> Bool {
+  proved require @has_branches_in_order()
+  claim @has_branches_in_order()
+  claim every picture: Picture {
+    if is_solution(picture, clues) and (old self).will_come_back_to(picture) {
+      (result and fits(picture, @board)) or @will_come_back_to(picture)
+    }
+  }
+
+  branch = @branches.pop() else panic("there's a guess to undo")
+  @undo_to(branch.step_count)
+  prove every picture: Picture {
+    if fits_after_undo(picture, @board, @steps, branch.step_count) { fits(picture, @board) }
+  }
+
+  @assume(clues, branch.guess.x, branch.guess.y, not branch.guess.is_filled)
+}
+
 // Marks a cell and all that follows from it. Returns false if that makes a line impossible.
 fn Search.assume(edit self, clues: Clues, x: Size, y: Size, is_filled: Bool) -> Bool {
+  claim x < old @board.width and y < old @board.rows.size
+  claim every picture: Picture {
+    if is_solution(picture, clues)
+        and fits(picture, old @board)
+        and has_cell(picture, x, y, is_filled) {
+      result and fits(picture, @board)
+    }
+  }
+
+  claim @steps.size >= old @steps.size and every picture: Picture, count: Size {
+    if count <= old @steps.size and fits_after_undo(picture, old @board, old @steps, count) {
+      fits_after_undo(picture, @board, @steps, count)
+    }
+  }
+
   before = @board.line(:row(y))
   var after = before
   after[x] = if is_filled { :filled } else { :blank }
@@ -101,6 +207,22 @@ fn Search.assume(edit self, clues: Clues, x: Size, y: Size, is_filled: Bool) -> 
 }
 
 fn Search.undo_to(edit self, step_count: Size) {
-  for step in reverse @steps[step_count..] { @board.set_line(step.line, step.before) }
+  claim @steps == (old @steps)[..step_count]
+  claim every picture: Picture, count: Size {
+    if count <= step_count and fits_after_undo(picture, old @board, old @steps, count) {
+      fits_after_undo(picture, @board, @steps, count)
+    }
+  }
+
+  for left, step in reverse @steps[step_count..] {
+    invariant every picture: Picture, count: Size {
+      if count <= step_count and fits_after_undo(picture, old @board, @steps, count) {
+        fits_after_undo(picture, @board, @steps[..step_count + left], count)
+      }
+    }
+
+    @board.set_line(step.line, step.before)
+  }
+
   @steps.truncate(step_count)
 }

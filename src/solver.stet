@@ -23,6 +23,28 @@ spec fn follows(after: [Cell], before: [Cell], clues: Clues, line: Line, level: 
   }
 }
 
+// The picture fits the board that's left when all but the first `count` steps are undone.
+pub spec fn fits_after_undo(picture: Picture, board: Board, steps: [Step], count: Size) -> Bool {
+  picture.width == board.width
+    and picture.rows.size == board.rows.size
+    and every y in 0..board.rows.size {
+      every x in 0..board.width {
+        undone(board.rows[y][x], x, y, steps, count).allows(picture.rows[y][x])
+      }
+    }
+}
+
+spec fn undone(mark: Cell, x: Int, y: Int, steps: [Step], count: Size) -> Cell {
+  if steps.size <= count { return mark }
+  last = steps[steps.size - 1]
+  before = match last.line {
+    :row(at) => if at == y { last.before.get(x) } else { none }
+    :column(at) => if at == x { last.before.get(y) } else { none }
+  }
+
+  undone(before else mark, x, y, steps[..steps.size - 1], count)
+}
+
 // How far the reasoning got. It stops early at a line that has no valid arrangement left.
 pub data Attempt { board: Board, steps: List<Step>, impossible_line: Line? }
 
@@ -95,6 +117,13 @@ pub fn work_through(
     }
   }
 
+  // Every change is recorded, so that it can be undone.
+  claim steps.size >= old steps.size and every picture: Picture, count: Size {
+    if count <= old steps.size and fits_after_undo(picture, old board, old steps, count) {
+      fits_after_undo(picture, board, steps, count)
+    }
+  }
+
   spec was_orderly = is_orderly(old agenda, clues, old board, old steps)
   claim if was_orderly {
     can_reach(board, clues, agenda.hardest) and are_easiest_first(steps, board, clues)
@@ -105,6 +134,12 @@ pub fn work_through(
   while agenda.next() is some((line, level)) {
     invariant every picture: Picture {
       if is_solution(picture, clues) and fits(picture, old board) { fits(picture, board) }
+    }
+
+    invariant steps.size >= old steps.size and every picture: Picture, count: Size {
+      if count <= old steps.size and fits_after_undo(picture, old board, old steps, count) {
+        fits_after_undo(picture, board, steps, count)
+      }
     }
 
     invariant if was_orderly { is_orderly(agenda, clues, board, steps) }
@@ -164,6 +199,12 @@ fn deduce_on_board(clues: Clues, edit board: Board, line: Line, level: Level) ->
   }
 
   claim if is_sized_for(board, clues) { game.is_move(old board, board, clues, level) }
+
+  claim every y in 0..board.rows.size {
+    every x in 0..board.width {
+      line == :row(y) or line == :column(x) or board.rows[y][x] == (old board).rows[y][x]
+    }
+  }
 
   // Another line only changes where it crosses a new mark.
   claim if result is some(after) {
