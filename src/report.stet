@@ -3,11 +3,12 @@ import printf
 import ./board as boards { Board }
 import ./check { Play, TooHard, Verdict }
 import ./clues { Clue, Clues, StaleClue }
-import ./drawing
+import ./drawing { stacked }
 import ./grid { Line, Picture }
 import ./order { Jump }
 import ./pack { Chapter, Puzzle }
 import ./search { Solutions }
+import ./sketch { keeps_sketches, shows }
 
 pub data Tally { passed: Int = 0, failed: Int = 0, out_of_order: Int = 0 }
 
@@ -15,13 +16,35 @@ pub fn chapter_heading(chapter: Chapter) -> Text {
   "Chapter: {safe(chapter.name)} (allows {chapter.allows.name})"
 }
 
+// The heading ends with these words, which are in brackets if the clues are stale.
+spec fn says(heading: Text, words: Str) -> Bool {
+  heading.bytes.ends_with(words.bytes) or heading.bytes.ends_with(words.bytes + [')'])
+}
+
+spec fn shows_play(lines: [Text], play: Play) -> Bool {
+  match play {
+    :fair(_) | :impossible(_) => true
+    :too_hard(hard) => shows(lines, sketch.of_board(hard.stuck))
+    :stalled(board, solutions) =>
+      shows(lines, sketch.of_board(board)) and shows_solutions(lines, solutions)
+  }
+}
+
+spec fn shows_solutions(lines: [Text], solutions: Solutions) -> Bool {
+  :several(first, second) = solutions else return true
+  shows(lines, sketch.of_picture(first, second)) and shows(lines, sketch.of_picture(second, first))
+}
+
 pub fn puzzle_lines(puzzle: Puzzle, verdict: Verdict) -> List<Text> {
+  // The heading gives the verdict that was reached, and its board and solutions are drawn below.
+  claim result.size > 0 and result[0].starts_with(if verdict.passes() { "  ok" } else { "  FAIL" })
+  claim says(result[0], outcome(verdict.play))
+  claim shows_play(result, verdict.play)
+
   mark = if verdict.passes() { "ok  " } else { "FAIL" }
   heading = "  {mark}  {safe(puzzle.name)} (line {puzzle.line_number}): {headline(verdict)}"
-  var details = List<Text>()
-  if not verdict.stale.is_empty() { details += stale_lines(verdict.stale, puzzle.artwork) }
-  details += play_lines(verdict.play, puzzle.clues)
-  [heading] + indented(8, details)
+  stale = if verdict.stale.is_empty() { [] } else { stale_lines(verdict.stale, puzzle.artwork) }
+  stacked([heading], indented(8, stacked(stale, play_lines(verdict.play, puzzle.clues))))
 }
 
 pub fn puzzle_jump(jump: Jump) -> Text { "  warn  Out of order: {jump_text(jump)}" }
@@ -41,22 +64,32 @@ fn jump_text(jump: Jump) -> Text {
 }
 
 fn headline(verdict: Verdict) -> Text {
-  play = match verdict.play {
+  words = outcome(verdict.play)
+  if verdict.stale.is_empty() { words } else { "stale clues (as written: {words})" }
+}
+
+fn outcome(play: Play) -> Text {
+  claim (result == "multiple solutions") == (play is :stalled(_, :several(_, _)))
+  claim (result == "needs a guess") == (play is :stalled(_, :one | :unknown))
+  claim (result == "no solution") == (play is :stalled(_, :no_solution) | :impossible(_))
+
+  match play {
     :fair(level) => "{level.name}"
     :too_hard(hard) => "needs {hard.needs.name} reasoning"
     :stalled(_, :several(_, _)) => "multiple solutions"
     :stalled(_, :one | :unknown) => "needs a guess"
     :stalled(_, :no_solution) | :impossible(_) => "no solution"
   }
-
-  if verdict.stale.is_empty() { play } else { "stale clues (as written: {play})" }
 }
 
 fn play_lines(play: Play, written: Clues) -> List<Text> {
+  claim shows_play(result, play)
+
   match play {
     :fair(_) => []
     :too_hard(hard) => too_hard_lines(hard, written)
-    :stalled(board, solutions) => stuck_lines("Deduction stalls", board) + solution_lines(solutions)
+    :stalled(board, solutions) =>
+      stacked(stuck_lines("Deduction stalls", board), solution_lines(solutions))
     :impossible(line) => ["The clues contradict each other: {line_name(line)} can't be completed."]
   }
 }
@@ -64,18 +97,20 @@ fn play_lines(play: Play, written: Clues) -> List<Text> {
 fn too_hard_lines(hard: TooHard, written: Clues) -> List<Text> {
   step = hard.way_on
   clue = written.get(step.line) else panic("a step is on one of the puzzle's lines")
-  stuck_lines("The reasoning that this chapter allows stops", hard.stuck) + [
+  stacked(stuck_lines("The reasoning that this chapter allows stops", hard.stuck), [
     "The next step is {step.level.name}, in {line_name(step.line)} (clue {clue_text(clue)}):",
     "  from  {drawing.spaced(step.before)}",
     "  to    {drawing.spaced(step.after)}",
-  ]
+  ])
 }
 
 fn solution_lines(solutions: Solutions) -> List<Text> {
+  claim shows_solutions(result, solutions)
+
   match solutions {
     :several(first, second) => {
-      ["Both of these match the clues (@ is filled in one and blank in the other):"]
-        + indented(2, drawing.draw_pair(first, second))
+      opening = "Both of these match the clues (@ is filled in one and blank in the other):"
+      stacked([opening], indented(2, drawing.draw_pair(first, second)))
     }
     :one => ["There's only one solution, but no single row or column leads any further."]
     :no_solution => ["Every way to fill in the rest breaks a clue."]
@@ -86,8 +121,10 @@ fn solution_lines(solutions: Solutions) -> List<Text> {
 }
 
 fn stuck_lines(opening: Str, board: Board) -> List<Text> {
+  claim shows(result, sketch.of_board(board))
+
   cells = boards.undecided_count(board).with_noun("cell", "cells")
-  ["{opening} with {cells} undecided (?):"] + indented(2, drawing.draw_board(board))
+  stacked(["{opening} with {cells} undecided (?):"], indented(2, drawing.draw_board(board)))
 }
 
 fn stale_lines(stale: [StaleClue], artwork: Picture) -> List<Text> {
@@ -118,7 +155,11 @@ fn clue_text(clue: Clue) -> Text {
 }
 
 fn indented(spaces: Size, lines: [Text]) -> List<Text> {
-  lines.map(line => if line.is_empty() { line } else { " ".repeat(spaces) + line })
+  claim keeps_sketches(result, lines)
+
+  moved = lines.map(line => if line.is_empty() { line } else { " ".repeat(spaces) + line })
+  proof sketch.moving_keeps_sketches(moved, lines, 0, spaces)
+  moved
 }
 
 // A name comes from the pack, and mustn't be able to send commands to the terminal.
