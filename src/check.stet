@@ -16,8 +16,17 @@ pub data TooHard { needs: Level, stuck: Board, way_on: Step }
 
 pub data Verdict { stale: List<StaleClue>, play: Play }
 
+// The clues match the artwork, and the allowed reasoning can finish the puzzle.
+pub spec fn is_fair(puzzle: Puzzle, allows: Level) -> Bool {
+  is_solution(puzzle.artwork, puzzle.clues) and can_finish(puzzle.clues, allows)
+}
+
 pub fn check(puzzle: Puzzle, allows: Level, max_guesses: Size) -> Verdict {
   claim result.stale.is_empty() == is_solution(puzzle.artwork, puzzle.clues)
+  claim result.passes() == is_fair(puzzle, allows)
+
+  // The artwork makes no difference to the play, so all that's claimed of that holds here too.
+  claim result.play == play(puzzle.clues, allows, max_guesses)
 
   // A puzzle that passes has just one solution, and that's the artwork.
   claim if result.passes() {

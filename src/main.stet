@@ -4,9 +4,10 @@
 import cli
 import io
 import system
-import ./check
+import ./check { Verdict }
+import ./level { Level }
 import ./order { Ranked }
-import ./pack { Chapter }
+import ./pack { Chapter, Puzzle }
 import ./report { Tally }
 
 // Checks that the picture puzzles in PACK, or on standard input, match their clues and can be
@@ -18,8 +19,14 @@ data Options {
 
 Options is cli.Cli { pack as "PACK" }
 
+spec fn is_all_fair(chapter: Chapter) -> Bool {
+  every puzzle in chapter.puzzles { check.is_fair(puzzle, chapter.allows) }
+}
+
 // Prints each verdict as soon as it's reached.
 fn check_pack(chapters: [Chapter], options: Options) -> Tally {
+  claim (result.failed == 0) == every chapter in chapters { is_all_fair(chapter) }
+
   var tally = Tally {}
   for chapter in chapters {
     check_chapter(chapter, options, edit tally)
@@ -39,13 +46,18 @@ fn check_pack(chapters: [Chapter], options: Options) -> Tally {
 }
 
 fn check_chapter(chapter: Chapter, options: Options, edit tally: Tally) {
+  claim if is_all_fair(chapter) {
+    tally.failed == old tally.failed
+  } else {
+    tally.failed > old tally.failed
+  }
+
   Console.print(report.chapter_heading(chapter))
 
   // A puzzle that fails has to change anyway, so only those that pass are compared for order.
   var passing = List<Ranked>()
   for puzzle in chapter.puzzles {
-    verdict = check.check(puzzle, chapter.allows, options.guesses)
-    for line in report.puzzle_lines(puzzle, verdict) { Console.print(line) }
+    verdict = check_puzzle(puzzle, chapter.allows, options)
     if verdict.passes() and verdict.play is :fair(level) {
       passing.push(Ranked { name: puzzle.name, level })
     }
@@ -59,7 +71,24 @@ fn check_chapter(chapter: Chapter, options: Options, edit tally: Tally) {
   }
 }
 
+fn check_puzzle(puzzle: Puzzle, allows: Level, options: Options) -> Verdict {
+  claim result.passes() == check.is_fair(puzzle, allows)
+  claim result == check.check(puzzle, allows, options.guesses)
+  claim io.printed() == report.puzzle_lines(puzzle, result).flat_map(line => line.bytes + "\n")
+
+  verdict = check.check(puzzle, allows, options.guesses)
+  for line in report.puzzle_lines(puzzle, verdict) { Console.print(line) }
+  verdict
+}
+
 fn main() -> u8 {
+  // Once a pack has been read, the exit code is 0 exactly when all its puzzles are fair.
+  claim every pack.parse(_) returned parsed {
+    result == if every chapter in parsed { is_all_fair(chapter) } { 0 } else { 1 }
+  }
+
+  claim if pack.parse failed _ { result == 2 and check_pack never called }
+
   options = cli.read<Options>("faircheck") catch e { return cli.report(e) }
   source = io.reader_or_stdin(options.pack?.path()).read_all() catch e {
     return io.report(2, "faircheck: {e}")
