@@ -1,12 +1,13 @@
 // Decides what's wrong with each puzzle of a pack.
 import ./board as boards { Board, fits }
 import ./clues { Clues, StaleClue, is_solution }
-import ./game { can_finish, is_stuck }
+import ./game { can_finish, can_reach, is_stuck }
 import ./grid { Line, Picture }
 import ./level { Level }
 import ./pack { Puzzle }
 import ./search { Solutions }
 import ./solver { Step }
+import ./standstill { is_line_impossible }
 
 // What happens to a player who has only the clues, even if they're stale.
 pub type Play = fair(Level) | too_hard(TooHard) | stalled(Board, Solutions) | impossible(Line)
@@ -99,6 +100,12 @@ fn play(written: Clues, allows: Level, max_guesses: Size) -> Play {
 
   claim if result is :impossible(_) | :stalled(_, :no_solution) {
     every picture: Picture { not is_solution(picture, written) }
+  }
+
+  claim if result is :impossible(line) {
+    any board: Board {
+      can_reach(board, written, :hard) and is_line_impossible(board, written, line)
+    }
   }
 
   attempt = solver.solve(written, :hard)

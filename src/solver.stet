@@ -7,7 +7,7 @@ import ./deduce { deduce }
 import ./game { can_reach, is_deduced }
 import ./grid { Cell, Line, Picture }
 import ./level { Level }
-import ./standstill { is_line_exhausted, is_sized_for, is_standstill }
+import ./standstill { is_line_exhausted, is_line_impossible, is_sized_for, is_standstill }
 
 // A deduction that marked at least one cell of a line.
 pub data Step { line: Line, level: Level, before: List<Cell>, after: List<Cell> }
@@ -60,6 +60,7 @@ pub fn solve(clues: Clues, hardest: Level) -> Attempt {
 
   // It doesn't stop while any line has more to give.
   claim if result.impossible_line is none { is_standstill(result.board, clues, hardest) }
+  claim if result.impossible_line is some(line) { is_line_impossible(result.board, clues, line) }
 
   claim can_reach(result.board, clues, hardest)
   claim are_easiest_first(result.steps, result.board, clues)
@@ -116,6 +117,8 @@ pub fn work_through(
       result is none and fits(picture, board)
     }
   }
+
+  claim if result is some(line) { is_line_impossible(board, clues, line) }
 
   // Every change is recorded, so that it can be undone.
   claim steps.size >= old steps.size and every picture: Picture, count: Size {
@@ -192,7 +195,10 @@ fn deduce_on_board(clues: Clues, edit board: Board, line: Line, level: Level) ->
     board == old board and is_line_exhausted(board, clues, line, level)
   }
 
-  claim if result is none { board == old board }
+  claim if result is none {
+    board == old board and is_line_impossible(board, clues, line)
+  }
+
   claim if result is some(after) {
     follows(after, before, clues, line, level)
       and (after == before or not boards.is_finished(old board))

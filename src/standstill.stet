@@ -17,6 +17,10 @@ pub spec fn is_line_exhausted(board: Board, clues: Clues, line: Line, level: Lev
   clues.get(line) is some(clue) and is_exhausted(clue, boards.marks_along(board, line), level)
 }
 
+pub spec fn is_line_impossible(board: Board, clues: Clues, line: Line) -> Bool {
+  clues.get(line) is some(clue) and not has_arrangement(clue, boards.marks_along(board, line))
+}
+
 // No row or column gives this level another cell. The board may be finished.
 pub spec fn is_standstill(board: Board, clues: Clues, level: Level) -> Bool {
   is_sized_for(board, clues) and every line: Line {
