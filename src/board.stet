@@ -28,7 +28,13 @@ pub fn undecided_count(board: Board) -> Int {
   board.rows.sum(row => row.count(cell => cell == :undecided))
 }
 
-pub fn is_finished(board: Board) -> Bool { board.rows.all(row => not row.has(:undecided)) }
+pub fn is_finished(board: Board) -> Bool {
+  claim result == every row in board.rows {
+    every cell in row { cell is :filled | :blank }
+  }
+
+  board.rows.all(row => not row.has(:undecided))
+}
 
 // The cells that are marked as filled.
 pub fn picture_of(board: Board) -> Picture {

@@ -17,6 +17,7 @@ pub fn of_rows<T>(width: Size, take rows: List<List<T>>) -> Grid<T> {
 
 pub fn Grid.column<T: Copy>(self, x: Size) -> List<T> {
   require x < @width
+  claim result.size == @rows.size and every y, row in @rows { identical(result[y], row[x]) }
 
   @rows.map(row => row[x])
 }
@@ -58,4 +59,8 @@ pub table Cell.allows(self, is_filled: Bool) -> Bool {
   :filled | false => false
   :blank  | true  => false
   _       | _     => true
+}
+
+claim every cell: Cell {
+  cell.allows(true) == (cell != :blank) and cell.allows(false) == (cell != :filled)
 }
