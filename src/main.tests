@@ -217,6 +217,35 @@ test "a name can't send commands to the terminal" with scenarios {
   })
 }
 
+test "a name in a warning can't send commands either" with scenarios {
+  input = [
+    medium_pack.replace("easy", "hard").replace("Knot", "Corner"),
+    "puzzle: Corner\nrows: 1\ncolumns: 1\n#",
+    good_pack,
+  ].join("\n").replace("ne", "\u{1b}\r\u{9b}")
+  with_tool(() => {
+    output = run_command("", input: input).stdout.replace("\u{FFFD}", "_")
+    expect output.contains("Out of order: Cor___r (medium) comes before Cor___r (easy)\n")
+    expect output.contains("Chapters out of order: O___ (hard) comes before O___ (easy)\n")
+  })
+}
+
+test "a clue that's far too long for its line is stale" with scenarios {
+  huge = "{Int.max_value()} {Int.max_value()}"
+  with_tool(() => {
+    outcome = run_command("", input: good_pack.replace("rows: 2", "rows: {huge}"))
+    expect outcome.exit_code == 1 and outcome.stdout.contains("row 1 can't be completed")
+    expect outcome.stdout.contains("row 1 says {huge}, but the picture has 2\n")
+  })
+}
+
+test "only the first mistake is reported, and no puzzle before it is checked" with scenarios {
+  with_tool(() => {
+    expect run_command("", input: good_pack + "\nchapter:\nallows: nothing")
+      == CommandResult { exit_code: 2, stderr: "faircheck: line 8: expected `chapter: NAME`\n" }
+  })
+}
+
 test "a damaged pack is either checked or refused" (position: u16, new_byte: u8?) with scenarios {
   var input = copy good_pack.bytes
   index = Int(position) % input.size
