@@ -57,7 +57,7 @@ pub spec fn is_move(before: Board, after: Board, clues: Clues, level: Level) -> 
 
 pub spec fn is_deduced(mark: Cell, clue: [Int], known: [Cell], at: Int, level: Level) -> Bool {
   opaque
-  can_mark(clue, known, at, level) and every cells: [Bool] {
+  has_arrangement(clue, known) and can_mark(clue, known, at, level) and every cells: [Bool] {
     if is_arrangement(cells, clue, known) { mark.allows(cells[at]) }
   }
 }
