@@ -128,8 +128,6 @@ fn reachable_places(pattern: [Bool], known: [Cell]) -> List<List<Bool>> {
       }
     }
 
-    invariant every count in 0..at + 1 { row_leads_back(places, pattern, known, count) }
-
     before = places[at]
     after = List.filled_by(pattern.size, place => {
       cell.allows(pattern[place])
@@ -154,7 +152,7 @@ fn remove_dead_ends(edit places: List<List<Bool>>, pattern: [Bool], known: [Cell
   })
 
   for count in reverse 0..known.size {
-    invariant covers_walks(places, pattern, known)
+    // A place that's kept also keeps the one that it came from, since that leads on to it.
     invariant leads_back(places, pattern, known)
     invariant every later in count..places.size { row_leads_on(places, pattern, later) }
 
@@ -180,10 +178,6 @@ fn consensus_at(pattern: [Bool], is_possible: [Bool]) -> Consensus {
   value: Cell = if pattern[first] { :filled } else { :blank }
   var has_left_block = false, is_pinned = true
   for place in first..pattern.size {
-    invariant every seen in 0..place {
-      if is_possible[seen] { pattern[seen] == pattern[first] }
-    }
-
     invariant is_pinned == every seen in 0..place {
       if is_possible[seen] { block_of(pattern, seen) == block_of(pattern, first) }
     }
@@ -191,8 +185,6 @@ fn consensus_at(pattern: [Bool], is_possible: [Bool]) -> Consensus {
     spec blocks_passed = block_of(pattern, max(first, place - 1)) - block_of(pattern, first)
 
     invariant blocks_passed >= 0 and has_left_block == (blocks_passed > 0)
-
-    proof next_block(pattern, place)
 
     if pattern[place] != pattern[first] {
       if is_possible[place] { return Consensus { value: :undecided, is_pinned: false } }

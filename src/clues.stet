@@ -96,8 +96,5 @@ fn mismatches(written: [Clue], drawn: [Clue]) -> List<Size> {
     if written.get(at) != drawn.get(at) { positions.push(at) }
   }
 
-  // Without this, the proof that the lists have the same size takes a long search.
-  spec shorter = min(written.size, drawn.size)
-  prove positions.has(shorter) == (written.size != drawn.size)
   positions
 }

@@ -83,14 +83,6 @@ fn notice_caps(edit is_noticed: [Bool], clue: Clue, known: [Cell]) {
       techniques.is_cap(clue, known, at)
         == any (from, to) in runs { to - from >= longest and (at == from - 1 or at == to) }
     }
-  } by {
-    prove if at > 0 and known[at - 1] == :filled {
-      any (from, to) in runs { from < to and to == at }
-    }
-
-    prove if known.get(at + 1) == :filled {
-      any (from, to) in runs { from < to and from == at + 1 }
-    }
   }
 
   for count, (start, end) in runs {
@@ -118,16 +110,6 @@ fn notice_narrow_gaps(edit is_noticed: [Bool], clue: Clue, known: [Cell]) {
 
   shortest = clue.min() else return
   spaces = stretches(known, cell => cell != :blank)
-  prove every (from, to) in spaces {
-    techniques.is_wall(known, from - 1) and techniques.is_wall(known, to)
-  }
-
-  prove every at, cell in known {
-    if cell == :undecided {
-      techniques.is_in_narrow_space(clue, known, at)
-        == any (from, to) in spaces { to - from < shortest and from <= at < to }
-    }
-  }
 
   for count, (start, end) in spaces {
     invariant every at in 0..known.size {

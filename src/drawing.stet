@@ -12,7 +12,6 @@ pub fn draw_board(board: Board) -> List<Text> {
   claim shows(result, sketch.of_board(board))
 
   rows = board.rows.map(row => spaced(row))
-  proof sketch.found_at(rows, sketch.of_board(board), 0, 0)
   numbered(board.width, rows)
 }
 
@@ -39,7 +38,6 @@ fn side_by_side(left: [Text], right: [Text]) -> List<Text> {
 
   left_width = left[1].size + 4
   lines = List.filled_by(left.size, y => left[y] + " ".repeat(left_width - left[y].size) + right[y])
-  proof sketch.moving_keeps_sketches(lines, left, 0, 0)
   proof sketch.moving_keeps_sketches(lines, right, 0, left_width)
   lines
 }

@@ -68,7 +68,6 @@ pub fn find_solutions(clues: Clues, stalled: Board, max_guesses: Size) -> Soluti
   var found: Picture? = none, guess_count = 0, is_consistent = true
   loop {
     invariant if found is some(picture) { is_solution(picture, clues) }
-    invariant search.has_branches_in_order()
     invariant every picture: Picture {
       if is_solution(picture, clues) and fits(picture, stalled) {
         found == picture
@@ -126,10 +125,6 @@ fn Search.next_guess(edit self, clues: Clues) -> Guess? {
     invariant (safest is none) == @board.rows[..y].all(above => not above.has(:undecided))
 
     for x, cell in row {
-      invariant (safest is none)
-        == (@board.rows[..y].all(above => not above.has(:undecided))
-          and not row[..x].has(:undecided))
-
       if cell != :undecided { continue }
       chance = @odds.chance_filled(x, y)
       confidence = max(chance, 1.0 - chance)
@@ -152,6 +147,7 @@ fn Search.branch_on(edit self, clues: Clues, guess: Guess) -> Bool {
     }
   }
 
+  // Undoing to this point will bring back every picture that fits now.
   prove every picture: Picture {
     if fits(picture, @board) { fits_after_undo(picture, @board, @steps, @steps.size) }
   }

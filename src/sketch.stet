@@ -82,6 +82,5 @@ pub proof fn moving_keeps_sketches(outer: [Text], inner: [Text], down: Int, acro
 pub proof fn joining_keeps_sketches(above: [Text], below: [Text]) {
   claim keeps_sketches(above + below, above) and keeps_sketches(above + below, below)
 
-  moving_keeps_sketches(above + below, above, 0, 0)
   moving_keeps_sketches(above + below, below, above.size, 0)
 }

@@ -147,6 +147,7 @@ pub fn work_through(
 
     invariant if was_orderly { is_orderly(agenda, clues, board, steps) }
 
+    // The agenda only offers a level once the easier ones have been tried in vain on every line.
     spec start = board
     prove every easier: Level {
       if was_orderly and level.is_harder_than(easier) { is_standstill(start, clues, easier) }

@@ -45,7 +45,7 @@ pub spec fn is_in_narrow_space(clue: [Int], known: [Cell], at: Int) -> Bool {
   }
 }
 
-pub spec fn is_wall(known: [Cell], at: Int) -> Bool {
+spec fn is_wall(known: [Cell], at: Int) -> Bool {
   at < 0 or at >= known.size or known[at] == :blank
 }
 
@@ -78,7 +78,6 @@ pub proof fn no_deduction_is_lost(
   }
 
   stays_obvious(clue, more, fewer, at)
-  ends_grow(more, fewer)
   arrangements_narrow(clue, more, fewer, at)
   arrangements_narrow(clue, more, joined_to_ends(fewer), at)
   arrangements_narrow(clue, joined_to_ends(more), joined_to_ends(fewer), at)

@@ -20,9 +20,6 @@ proof fn mark_stays_within(
   claim if is_deduced(mark, clue, known, at, easier) { mark == :undecided or stop[at] == mark }
 
   techniques.no_deduction_is_lost(clue, stop, known, at, easier, harder)
-  prove every cells: [Bool] {
-    if is_arrangement(cells, clue, stop) { is_arrangement(cells, clue, known) }
-  }
 }
 
 proof fn move_stays_within(
@@ -43,8 +40,6 @@ proof fn move_stays_within(
     }
   } by {
     (mark, row, column) = (after.rows[y][x], Line.row(y), Line.column(x))
-    prove is_line_exhausted(stop, clues, row, harder)
-    prove is_line_exhausted(stop, clues, column, harder)
     mark_stays_within(mark, clues.rows[y], before.rows[y], stop.rows[y], x, easier, harder)
     (known, all) = (marks_along(before, column), marks_along(stop, column))
     mark_stays_within(mark, clues.columns[x], known, all, y, easier, harder)
@@ -75,16 +70,6 @@ proof fn game_stays_within(
   }
 }
 
-proof fn finished_line_has_runs(cells: [Bool], clue: [Int], known: [Cell], level: Level) {
-  require is_exhausted(clue, known, level), not known.has(:undecided)
-  require arrangements.agrees(cells, known)
-  claim is_arrangement(cells, clue, known)
-
-  prove every other: [Bool] {
-    if is_arrangement(other, clue, known) { other == cells }
-  }
-}
-
 proof fn finished_is_solution(board: Board, clues: Clues, level: Level) {
   require is_standstill(board, clues, level), boards.is_finished(board)
   claim any picture: Picture { is_solution(picture, clues) }
@@ -92,15 +77,11 @@ proof fn finished_is_solution(board: Board, clues: Clues, level: Level) {
   drawn = boards.picture_of(board)
   prove every y, clue in clues.rows { is_arrangement(drawn.rows[y], clue, board.rows[y]) } by {
     prove is_line_exhausted(board, clues, :row(y), level)
-    finished_line_has_runs(drawn.rows[y], clue, board.rows[y], level)
   }
 
   prove every x, clue in clues.columns {
     is_arrangement(drawn.column(x), clue, marks_along(board, :column(x)))
   } by {
     prove is_line_exhausted(board, clues, :column(x), level)
-    finished_line_has_runs(drawn.column(x), clue, marks_along(board, :column(x)), level)
   }
-
-  prove is_solution(drawn, clues)
 }

@@ -43,9 +43,3 @@ proof fn arrangements_narrow(clue: [Int], more: [Cell], fewer: [Cell], at: Int) 
   claim if is_forced(clue, fewer, at) { is_forced(clue, more, at) }
   claim if stays_in_block(clue, fewer, at) { stays_in_block(clue, more, at) }
 }
-
-proof fn ends_grow(more: [Cell], fewer: [Cell]) {
-  require has_marks_of(more, fewer)
-  claim has_marks_of(joined_to_ends(more), joined_to_ends(fewer))
-  claim has_marks_of(more, joined_to_ends(fewer))
-}

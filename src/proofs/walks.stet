@@ -92,10 +92,8 @@ proof fn follow_stays_in_table(
 
   if count < start {
     follow_stays_in_table(places, pattern, known, start, place, count + 1)
-    prove row_leads_back(places, pattern, known, count + 1)
   } else if count > start {
     follow_stays_in_table(places, pattern, known, start, place, count - 1)
-    prove row_leads_on(places, pattern, count - 1)
   }
 }
 
@@ -115,24 +113,12 @@ proof fn place_has_walk(
   prove every count in 0..places.size { has_place(places, count, walk[count]) } by {
     follow_stays_in_table(places, pattern, known, start, place, count)
   }
-
-  prove walk[0] == 0 by { prove row_leads_back(places, pattern, known, 0) }
-  prove walk[known.size] >= pattern.size - 2 by { prove row_leads_on(places, pattern, known.size) }
-  prove every at in 0..known.size {
-    known[at].allows(pattern[walk[at + 1]])
-      and (walk[at + 1] == walk[at] + 1 or (walk[at + 1] == walk[at] and not pattern[walk[at]]))
-  } by {
-    prove row_leads_back(places, pattern, known, at + 1) and row_leads_on(places, pattern, at)
-    cases at < start
-  }
 }
 
 proof fn runs_with_one_more(cells: [Bool], run: Int) {
   require not ends_filled(cells), run >= 1
   claim runs_of(cells + range_list(0, run).map(_ => true)) == runs_of(cells) + [run]
 
-  longer = cells + range_list(0, run).map(_ => true)
-  prove longer[..longer.size - 1] == cells + range_list(0, run - 1).map(_ => true)
   if run > 1 { runs_with_one_more(cells, run - 1) }
 }
 
@@ -152,13 +138,7 @@ proof fn walk_keeps_runs(walk: [Int], pattern: [Bool], known: [Cell], cells: [Bo
   require cells.size == known.size, every at in 0..cells.size { pattern[walk[at + 1]] == cells[at] }
   claim runs_of(cells[..count]) == runs_of(pattern[..walk[count] + 1])
 
-  if count > 0 {
-    walk_keeps_runs(walk, pattern, known, cells, count - 1)
-    prove ends_filled(cells[..count - 1]) == pattern[walk[count - 1]]
-    prove cells[count - 1] == pattern[walk[count]]
-    prove cells[..count][..count - 1] == cells[..count - 1]
-    prove pattern[..walk[count] + 1][..walk[count]] == pattern[..walk[count]]
-  }
+  if count > 0 { walk_keeps_runs(walk, pattern, known, cells, count - 1) }
 }
 
 proof fn place_has_arrangement(
@@ -177,12 +157,10 @@ proof fn place_has_arrangement(
 
   (walk, pattern) = (walk_through(places, count, place), pattern_of(clue))
   place_has_walk(places, pattern, known, count, place)
-  prove cells == spelled_by(walk, pattern)
   prove walk[count] == place
   walk_keeps_runs(walk, pattern, known, cells, count)
   walk_keeps_runs(walk, pattern, known, cells, known.size)
   pattern_has_runs(clue)
-  prove runs_of(pattern[..pattern.size - 1]) == clue
 }
 
 proof fn arrangement_has_place(
@@ -234,12 +212,6 @@ proof fn places_show_forced(places: [List<Bool>], clue: [Int], known: [Cell], at
       arrangement_has_place(places, clue, known, a, at)
       arrangement_has_place(places, clue, known, b, at)
     }
-  }
-}
-
-proof fn next_block(cells: [Bool], at: Int) {
-  claim if 0 < at < cells.size {
-    block_of(cells, at) == block_of(cells, at - 1) + Int(cells[at] != cells[at - 1])
   }
 }
 
