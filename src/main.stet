@@ -89,6 +89,9 @@ fn main() -> u8 {
 
   claim if pack.parse failed _ { result == 2 and check_pack never called }
 
+  // The only other way to exit with 0 is --help, which `cli.read` reports by failing.
+  claim if result == 0 { pack.parse returned _ or cli.read failed _ }
+
   options = cli.read<Options>("faircheck") catch e { return cli.report(e) }
   source = io.reader_or_stdin(options.pack?.path()).read_all() catch e {
     return io.report(2, "faircheck: {e}")

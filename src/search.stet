@@ -62,11 +62,15 @@ pub fn find_solutions(clues: Clues, stalled: Board, max_guesses: Size) -> Soluti
     }
   }
 
+  // It doesn't give up before it has used all its guesses.
+  claim if result is :unknown { Search.branch_on.calls.size == max_guesses }
+
   var search = Search { board: stalled, odds: Odds(stalled.width, stalled.rows.size) }
   for _ in 0..warm_up_rounds { search.odds.refine(clues, stalled) }
 
   var found: Picture? = none, guess_count = 0, is_consistent = true
   loop {
+    invariant Search.branch_on.calls.size == guess_count
     invariant if found is some(picture) { is_solution(picture, clues) }
     invariant every picture: Picture {
       if is_solution(picture, clues) and fits(picture, stalled) {
