@@ -16,7 +16,8 @@
 4. A clue is called stale exactly when it differs from the picture's runs.
 5. A puzzle that passes has just one solution, and that's the artwork.
 6. A player is said to have to guess only when no row or column can decide another cell.
-7. A puzzle is called too hard exactly when the reasoning that its chapter allows can't finish it.
+7. A puzzle is called too hard exactly when the reasoning that its chapter allows can't finish it,
+   and harder reasoning can. If no level can finish it, it fails too.
 
 ## Other rules
 - A puzzle with stale clues is still solved, from the clues as they're written, since those are what
