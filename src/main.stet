@@ -19,6 +19,11 @@ data Options {
 
 Options is cli.Cli { pack as "PACK" }
 
+// A check can take minutes, so stopping the run there mustn't lose anything that's been printed.
+claim before check.check(_, _, _) {
+  after Console.print(_) returned _ { Stdout.flush called }
+}
+
 spec fn is_all_fair(chapter: Chapter) -> Bool {
   every puzzle in chapter.puzzles { check.is_fair(puzzle, chapter.allows) }
 }
