@@ -81,6 +81,9 @@ fn check_puzzle(puzzle: Puzzle, allows: Level, options: Options) -> Verdict {
   claim result == check.check(puzzle, allows, options.guesses)
   claim io.printed() == report.puzzle_lines(puzzle, result).flat_map(line => line.bytes + "\n")
 
+  // If output was lost, the runtime reports that, and doesn't exit with 0.
+  _ = Stdout.flush()
+
   verdict = check.check(puzzle, allows, options.guesses)
   for line in report.puzzle_lines(puzzle, verdict) { Console.print(line) }
   verdict
