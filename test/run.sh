@@ -32,3 +32,10 @@ expect_text err 'no such file or folder'
 
 expect_exit 0 "$PROGRAM" --help
 expect_text out usage
+
+# A report that can't be written is an error, whether the pack passes or fails.
+check_without_output() { "$PROGRAM" "$1" >&-; }
+for file in retouched pack; do
+  expect_exit 2 check_without_output "$file"
+  expect_text err "faircheck: the report couldn't be written"
+done
