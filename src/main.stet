@@ -95,6 +95,11 @@ fn main() -> u8 {
     result == if every chapter in parsed { is_all_fair(chapter) } { 0 } else { 1 }
   }
 
+  // A pack is never said to pass or fail unless all of its report has been written.
+  claim if result != 2 {
+    pack.parse never called or after Console.print(_) returned _ { Stdout.flush returned :done }
+  }
+
   claim if pack.parse failed _ { result == 2 and check_pack never called }
 
   // The only other way to exit with 0 is --help, which `cli.read` reports by failing.
