@@ -1,6 +1,7 @@
 // faircheck [PACK]
 //
-// Exits with 0 if every puzzle passes, 1 if any fails, and 2 if the pack couldn't be checked.
+// Exits with 0 if every puzzle passes, 1 if any fails, and 2 if the pack couldn't be read or the
+// report couldn't be written.
 import cli
 import io
 import system
@@ -81,7 +82,7 @@ fn check_puzzle(puzzle: Puzzle, allows: Level, options: Options) -> Verdict {
   claim result == check.check(puzzle, allows, options.guesses)
   claim io.printed() == report.puzzle_lines(puzzle, result).flat_map(line => line.bytes + "\n")
 
-  // If output was lost, the runtime reports that, and doesn't exit with 0.
+  // If this loses any output, main's last flush fails too, and reports it.
   _ = Stdout.flush()
 
   verdict = check.check(puzzle, allows, options.guesses)
@@ -90,9 +91,13 @@ fn check_puzzle(puzzle: Puzzle, allows: Level, options: Options) -> Verdict {
 }
 
 fn main() -> u8 {
-  // Once a pack has been read, the exit code is 0 exactly when all its puzzles are fair.
-  claim every pack.parse(_) returned parsed {
-    result == if every chapter in parsed { is_all_fair(chapter) } { 0 } else { 1 }
+  // Once a pack has been reported on, the exit code is 0 exactly when all its puzzles are fair.
+  claim if last Stdout.flush returned :failed(_) {
+    result == 2
+  } else {
+    every pack.parse(_) returned parsed {
+      result == if every chapter in parsed { is_all_fair(chapter) } { 0 } else { 1 }
+    }
   }
 
   // A pack is never said to pass or fail unless all of its report has been written.
@@ -117,5 +122,10 @@ fn main() -> u8 {
     )
   }
 
-  if check_pack(chapters, options).failed == 0 { 0 } else { 1 }
+  tally = check_pack(chapters, options)
+  if Stdout.flush() is :failed(reason) {
+    return io.report(2, "faircheck: the report couldn't be written: {reason}")
+  }
+
+  if tally.failed == 0 { 0 } else { 1 }
 }
