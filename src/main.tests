@@ -176,6 +176,31 @@ test "a stalled puzzle may have just one solution, or none" with scenarios {
   })
 }
 
+test "a new cell that only its row's clue counts leaves no solution" with scenarios {
+  input = """
+    chapter: One
+    allows: hard
+    puzzle: Slope
+    rows: 2, 1, 1, 1, 1, 1, 1, 1, 1, 1
+    columns: 1, 1, 1, 1, 1, 1, 1, 1, 1, 1
+    ##........
+    .#........
+    ..#.......
+    ...#......
+    ....#.....
+    .....#....
+    ......#...
+    .......#..
+    ........#.
+    .........#
+    """
+  with_tool(() => {
+    output = run_command("", input: input).stdout
+    expect output.lines()[1] == "  FAIL  Slope (line 3): stale clues (as written: no solution)"
+    expect not output.contains("--guesses")
+  })
+}
+
 test "puzzles and chapters that are out of order get warnings, and still pass" with scenarios {
   input = [
     medium_pack.replace("easy", "hard"),
