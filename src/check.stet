@@ -102,6 +102,11 @@ fn play(written: Clues, allows: Level, max_guesses: Size) -> Play {
     every picture: Picture { not is_solution(picture, written) }
   }
 
+  // Clues that don't add up are never said just to need a guess, however few guesses there are.
+  claim if result is :stalled(_, solutions) and not written.is_balanced() {
+    solutions == :no_solution
+  }
+
   claim if result is :impossible(line) {
     any board: Board {
       can_reach(board, written, :hard) and is_line_impossible(board, written, line)

@@ -61,6 +61,11 @@ pub fn Clues.get(self, line: Line) -> read Clue? {
   }
 }
 
+// The rows call for as many filled cells as the columns do.
+pub spec fn Clues.is_balanced(self) -> Bool {
+  @rows.sum(clue => clue.sum()) == @columns.sum(clue => clue.sum())
+}
+
 // A line whose clue isn't the one that the picture needs. If the picture has been resized, the line
 // may be missing on one side.
 pub data StaleClue { line: Line, written: Clue?, drawn: Clue? }
