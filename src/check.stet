@@ -103,8 +103,8 @@ fn play(written: Clues, allows: Level, max_guesses: Size) -> Play {
   }
 
   // Clues that don't add up are never said just to need a guess, however few guesses there are.
-  claim if result is :stalled(_, solutions) and not written.is_balanced() {
-    solutions == :no_solution
+  claim if result is :stalled(_, solutions) and solutions != :no_solution {
+    written.rows.sum(clue => clue.sum()) == written.columns.sum(clue => clue.sum())
   }
 
   claim if result is :impossible(line) {

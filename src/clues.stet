@@ -1,4 +1,6 @@
 // The numbers beside a puzzle's rows and columns, and what it means for a picture to match them.
+part proofs/clues
+
 import ./grid { Line, Picture }
 
 pub type Run = Int where it >= 1
@@ -61,8 +63,13 @@ pub fn Clues.get(self, line: Line) -> read Clue? {
   }
 }
 
-// The rows call for as many filled cells as the columns do.
-pub spec fn Clues.is_balanced(self) -> Bool {
+// The rows call for as many filled cells as the columns do. Each clue has to fit its line.
+pub fn Clues.is_balanced(self) -> Bool {
+  claim every picture: Picture {
+    if is_solution(picture, self) { result }
+  }
+
+  proof solutions_add_up(self)
   @rows.sum(clue => clue.sum()) == @columns.sum(clue => clue.sum())
 }
 

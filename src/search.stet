@@ -62,8 +62,12 @@ pub fn find_solutions(clues: Clues, stalled: Board, max_guesses: Size) -> Soluti
     }
   }
 
-  // It doesn't give up before it has used all its guesses.
+  // It doesn't give up before it has used all its guesses, or on clues that don't add up.
   claim if result is :unknown { Search.branch_on.calls.size == max_guesses }
+  claim if not clues.is_balanced() { result == :no_solution }
+
+  // Guessing would take exponential time to find this out.
+  if not clues.is_balanced() { return :no_solution }
 
   var search = Search { board: stalled, odds: Odds(stalled.width, stalled.rows.size) }
   for _ in 0..warm_up_rounds { search.odds.refine(clues, stalled) }

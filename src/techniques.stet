@@ -3,7 +3,7 @@
 part proofs/techniques
 
 import ./arrangements { agrees, has_arrangement, is_arrangement, is_forced, stays_in_block }
-import ./clues { runs_of }
+import ./clues { runs_add_up }
 import ./grid { Cell }
 import ./level { Level }
 

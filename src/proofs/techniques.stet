@@ -1,12 +1,6 @@
 // Shows that each technique still applies when more of the line is known.
 part of techniques
 
-proof fn runs_add_up(cells: [Bool]) {
-  claim runs_of(cells).sum() == cells.count(is_filled => is_filled)
-
-  if cells.size > 0 { runs_add_up(cells[..cells.size - 1]) }
-}
-
 proof fn counts_grow(cells: [Bool], more: [Cell], fewer: [Cell]) {
   require agrees(cells, more), has_marks_of(more, fewer)
 
