@@ -24,6 +24,7 @@ pub spec fn is_fair(puzzle: Puzzle, allows: Level) -> Bool {
 
 pub fn check(puzzle: Puzzle, allows: Level, max_guesses: Size) -> Verdict {
   claim result.stale.is_empty() == is_solution(puzzle.artwork, puzzle.clues)
+  claim result.stale == clues.stale_clues(puzzle.clues, puzzle.artwork)
   claim result.passes() == is_fair(puzzle, allows)
 
   // The artwork makes no difference to the play, so all that's claimed of that holds here too.
@@ -100,6 +101,11 @@ fn play(written: Clues, allows: Level, max_guesses: Size) -> Play {
 
   claim if result is :impossible(_) | :stalled(_, :no_solution) {
     every picture: Picture { not is_solution(picture, written) }
+  }
+
+  // The search gets all the guesses that the user allowed.
+  claim if result is :stalled(board, solutions) {
+    solutions == search.find_solutions(written, board, max_guesses)
   }
 
   // Clues that don't add up are never said just to need a guess, however few guesses there are.

@@ -29,9 +29,15 @@ spec fn is_all_fair(chapter: Chapter) -> Bool {
   every puzzle in chapter.puzzles { check.is_fair(puzzle, chapter.allows) }
 }
 
+// Each of its puzzles has been through `check_puzzle`, which prints the verdict.
+spec fn is_reported(chapter: Chapter) -> Bool {
+  every puzzle in chapter.puzzles { check_puzzle(puzzle, chapter.allows, _) returned _ }
+}
+
 // Prints each verdict as soon as it's reached.
 fn check_pack(chapters: [Chapter], options: Options) -> Tally {
   claim (result.failed == 0) == every chapter in chapters { is_all_fair(chapter) }
+  claim every chapter in chapters { is_reported(chapter) }
 
   var tally = Tally {}
   for chapter in chapters {
@@ -52,6 +58,7 @@ fn check_pack(chapters: [Chapter], options: Options) -> Tally {
 }
 
 fn check_chapter(chapter: Chapter, options: Options, edit tally: Tally) {
+  claim is_reported(chapter)
   claim if is_all_fair(chapter) {
     tally.failed == old tally.failed
   } else {
@@ -106,6 +113,15 @@ fn main() -> u8 {
   }
 
   claim if pack.parse failed _ { result == 2 and check_pack never called }
+
+  // No puzzle is left out of the report, and each gets the guesses that the user asked for.
+  claim after pack.parse(_) returned parsed {
+    every chapter in parsed { is_reported(chapter) }
+  }
+
+  claim before check.check(_, _, max_guesses) {
+    any cli.read<Options>(_) returned chosen { chosen.guesses == max_guesses }
+  }
 
   // The only other way to exit with 0 is --help, which `cli.read` reports by failing.
   claim if result == 0 { pack.parse returned _ or cli.read failed _ }
