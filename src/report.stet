@@ -16,9 +16,13 @@ pub fn chapter_heading(chapter: Chapter) -> Text {
   "Chapter: {safe(chapter.name)} (allows {chapter.allows.name})"
 }
 
-// The heading ends with these words, which are in brackets if the clues are stale.
-spec fn says(heading: Text, words: Str) -> Bool {
-  heading.bytes.ends_with(words.bytes) or heading.bytes.ends_with(words.bytes + [')'])
+// A heading ends with the outcome's words, which are in brackets if the clues are stale.
+spec fn ending(words: Str, stale: [StaleClue]) -> [u8] {
+  if stale.is_empty() {
+    words.bytes
+  } else {
+    "stale clues (as written: ".bytes + words.bytes + [')']
+  }
 }
 
 spec fn shows_play(lines: [Text], play: Play) -> Bool {
@@ -38,8 +42,13 @@ spec fn shows_solutions(lines: [Text], solutions: Solutions) -> Bool {
 pub fn puzzle_lines(puzzle: Puzzle, verdict: Verdict) -> List<Text> {
   // The heading gives the verdict that was reached, and its board and solutions are drawn below.
   claim result.size > 0 and result[0].starts_with(if verdict.passes() { "  ok" } else { "  FAIL" })
-  claim says(result[0], outcome(verdict.play))
+  claim result[0].bytes.ends_with(ending(outcome(verdict.play), verdict.stale))
   claim shows_play(result, verdict.play)
+
+  // Each stale clue has a line of its own.
+  claim every at, clue in verdict.stale {
+    result.get(at + 2) is some(line) and line.bytes.ends_with(mismatch(clue).bytes)
+  }
 
   mark = if verdict.passes() { "ok  " } else { "FAIL" }
   heading = "  {mark}  {safe(puzzle.name)} (line {puzzle.line_number}): {headline(verdict)}"
@@ -128,9 +137,13 @@ fn stuck_lines(opening: Str, board: Board) -> List<Text> {
 }
 
 fn stale_lines(stale: [StaleClue], artwork: Picture) -> List<Text> {
+  claim every at, clue in stale {
+    result.get(at + 1) is some(line) and line.bytes.ends_with(mismatch(clue).bytes)
+  }
+
   fresh = clues.clues_for(artwork)
   var lines: List<Text> = ["These clues don't match the picture:"]
-  for clue in stale { lines.push("  {line_name(clue.line)} {mismatch(clue)}") }
+  for clue in stale { lines.push("  {mismatch(clue)}") }
   lines.push("To match it, write:")
   lines.push("  rows: {fresh.rows.map(clue => clue_text(clue)).join(", ")}")
   lines.push("  columns: {fresh.columns.map(clue => clue_text(clue)).join(", ")}")
@@ -140,7 +153,7 @@ fn stale_lines(stale: [StaleClue], artwork: Picture) -> List<Text> {
 fn mismatch(clue: StaleClue) -> Text {
   written = if clue.written is some(runs) { "says {clue_text(runs)}" } else { "has no clue" }
   drawn = if clue.drawn is some(runs) { clue_text(runs) } else { "no such line" }
-  "{written}, but the picture has {drawn}"
+  "{line_name(clue.line)} {written}, but the picture has {drawn}"
 }
 
 fn line_name(line: Line) -> Text {
