@@ -7,7 +7,7 @@ import io
 import system
 import ./check { Verdict }
 import ./level { Level }
-import ./order { Ranked }
+import ./order { Jump, Ranked }
 import ./pack { Chapter, Puzzle }
 import ./report { Tally }
 
@@ -38,6 +38,7 @@ spec fn is_reported(chapter: Chapter) -> Bool {
 fn check_pack(chapters: [Chapter], options: Options) -> Tally {
   claim (result.failed == 0) == every chapter in chapters { is_all_fair(chapter) }
   claim every chapter in chapters { is_reported(chapter) }
+  claim every jump in chapter_jumps(chapters) { Console.print(report.chapter_jump(jump)) called }
 
   var tally = Tally {}
   for chapter in chapters {
@@ -45,10 +46,7 @@ fn check_pack(chapters: [Chapter], options: Options) -> Tally {
     Console.print("")
   }
 
-  for jump in order.jumps(chapters.map(chapter => Ranked {
-    name: chapter.name,
-    level: chapter.allows,
-  })) {
+  for jump in chapter_jumps(chapters) {
     Console.print(report.chapter_jump(jump))
     tally.out_of_order += 1
   }
@@ -57,8 +55,25 @@ fn check_pack(chapters: [Chapter], options: Options) -> Tally {
   tally
 }
 
+fn chapter_jumps(chapters: [Chapter]) -> List<Jump> {
+  claim every at in 1..chapters.size {
+    (earlier, later) = (chapters[at - 1], chapters[at])
+    if earlier.allows.is_harder_than(later.allows) {
+      any jump in result {
+        jump.harder.name == earlier.name and jump.next.name == later.name
+      }
+    }
+  }
+
+  order.jumps(chapters.map(chapter => Ranked { name: chapter.name, level: chapter.allows }))
+}
+
 fn check_chapter(chapter: Chapter, options: Options, edit tally: Tally) {
   claim is_reported(chapter)
+  claim after order.jumps(_) returned jumps {
+    every jump in jumps { Console.print(report.puzzle_jump(jump)) called }
+  }
+
   claim if is_all_fair(chapter) {
     tally.failed == old tally.failed
   } else {

@@ -9,6 +9,11 @@ pub data Jump { harder: Ranked, next: Ranked }
 // Returns each pair of neighbors that has the harder one first.
 pub fn jumps(items: [Ranked]) -> List<Jump> {
   claim every jump in result { jump.harder.level.is_harder_than(jump.next.level) }
+  claim every jump: Jump {
+    result.has(jump)
+      == (jump.harder.level.is_harder_than(jump.next.level)
+        and any at in 1..items.size { jump.harder == items[at - 1] and jump.next == items[at] })
+  }
 
   // Silence means that nothing comes before anything easier, however far apart they are.
   claim result.is_empty() == every later in 0..items.size {
