@@ -1,16 +1,8 @@
 # Notes
 
 ## Open questions about the spec
-- **What counts as "out of order"?** The spec only defines "harder than the chapter allows", and that
-  fails the pack. A puzzle that's harder than a later one in its chapter, or a chapter that allows
-  more than a later one, gets a warning and doesn't fail it, since a breather may be deliberate.
-  Chapters are compared only by what they allow, so one of hard puzzles can come before one of easy
-  puzzles with no warning. The alternative is to compare each chapter's hardest puzzle.
-- **Which deductions are easy?** The spec doesn't rank them. README.md defines three levels.
-- **How long should the search for a second solution go on?** It can take exponential time, so it
-  stops after a number of guesses that the user can change, and then says that it doesn't know.
-  That puzzle's heading is "needs a guess", as it is for one that's known to have a single solution,
-  though stale clues may have none. The alternative is a heading of its own.
+- **Should `--save` still save when the report can't be written?** The ticket doesn't say. It saves
+  nothing then, even after `| head`, since cells would change that nobody had been told about.
 
 ## Rules that must always hold
 1. A cell is deduced only when every valid arrangement of its line agrees.
@@ -22,8 +14,17 @@
 6. A player is said to have to guess only when no row or column can decide another cell.
 7. A puzzle is called too hard exactly when the reasoning that its chapter allows can't finish it,
    and harder reasoning can. If no level can finish it, it fails too.
+8. A puzzle that's retouched as suggested passes in its chapter, at the level stated, and no kept
+   cell has changed.
+9. No smaller permitted retouch would do, and "none found" means that no permitted one of N cells or
+   fewer would. A cell is permitted if it isn't kept, and the chapter's reasoning leaves it undecided
+   from the picture's own clues.
+10. Saving changes nothing but what the report suggested, and a save that fails leaves the old file
+    whole.
 
 ## Other rules
+- Chapters are compared for order by what they allow, and not by the puzzles that are in them.
+- A search for solutions that gives up is headed "needs a guess".
 - A puzzle with stale clues is still solved, from the clues as they're written, since those are what
   a player would get.
 - A picture whose size differs from its clues' has stale clues, and isn't a mistake in the format.
@@ -37,3 +38,9 @@
 - If the report's reader goes away, as with `| head`, the run ends quietly with 141.
 - Rows and columns are numbered from 1, from the top left.
 - Control characters in a name are shown as U+FFFD.
+- A `keep:` line with nothing after it has one empty item, so it's a mistake. A range has no spaces
+  in it, and may be as short as `3-3`.
+- A picture with a mistake in it has no size, so that mistake is reported ahead of a `keep:` item
+  that may be past its edge.
+- A size that's larger than the number of permitted cells has no sets, so it's never given up on.
+- `--save` writes FILE even if no retouch was found.
