@@ -9,6 +9,9 @@ pub type Picture = Grid<Bool>
 // Lines count from 0 here, and from 1 when they're shown.
 pub type Line = row(Size) | column(Size)
 
+// Where a cell is: in row y, and column x.
+pub data Spot { y: Size, x: Size }
+
 pub fn of_rows<T>(width: Size, take rows: List<List<T>>) -> Grid<T> {
   require rows.all(row => row.size == width)
 

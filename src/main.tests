@@ -235,6 +235,26 @@ test "a pack that can't be checked exits with 2" with scenarios {
   })
 }
 
+test "keeping a cell that's outside the picture is a mistake" with scenarios {
+  input = """
+    chapter: Pets
+    allows: easy
+    puzzle: Heart
+    rows: 1 1, 5, 5, 3, 1
+    columns: 2, 4, 4, 4, 2
+    keep: 1 1, 5-6 2
+    .#.#.
+    #####
+    #####
+    .###.
+    ..#..
+    """
+  stderr = "faircheck: line 6: an item to keep is outside the picture\n"
+  with_tool(() => {
+    expect run_command("", input: input) == CommandResult { exit_code: 2, stderr }
+  })
+}
+
 test "a name can't send commands to the terminal" with scenarios {
   with_tool(() => {
     output = run_command("", input: good_pack.replace("ne", "\u{1b}[2J")).stdout

@@ -1,10 +1,18 @@
 // Reads a pack of puzzles. README.md describes the format.
 import ./clues { Clue, Clues, Run }
 import ./grid { Picture }
+import ./keep { Area }
 import ./level { Level }
 
 pub data Chapter { name: Text, allows: Level, puzzles: List<Puzzle> }
-pub data Puzzle { name: Text, line_number: Int, clues: Clues, artwork: Picture }
+
+pub data Puzzle {
+  name: Text,
+  line_number: Int,
+  clues: Clues,
+  kept: List<Area> = [],
+  artwork: Picture,
+}
 
 pub data Error { line_number: Int, problem: Problem }
 
@@ -17,6 +25,8 @@ pub table Problem  | message: Str {
   expected_rows    | "expected `rows:` and a clue for each row"
   expected_columns | "expected `columns:` and a clue for each column"
   bad_clue         | "each clue has to be run lengths, such as `2 1`, or just `0`, with commas between clues"
+  bad_keep         | "each item to keep has to be a row and a column, such as `2 1` or `4-6 1-2`, counting up from 1, with commas between items"
+  keep_outside     | "an item to keep is outside the picture"
   expected_picture | "expected a row of the picture, with `#` for a filled cell and `.` for a blank one"
   uneven_picture   | "this row of the picture isn't as wide as the first"
 }
@@ -66,7 +76,14 @@ fn Reader.puzzle(edit self) -> Puzzle {
   @at += 1
   rows = @clue_list("rows", :expected_rows)
   columns = @clue_list("columns", :expected_columns)
-  Puzzle { name, line_number, clues: Clues { rows, columns }, artwork: @picture() }
+  keep_line = @line_number()
+  kept = @kept_areas()
+  artwork = @picture()
+  if not kept.all(area => area.is_inside(artwork)) {
+    fail Error { line_number: keep_line, problem: :keep_outside }
+  }
+
+  Puzzle { name, line_number, clues: Clues { rows, columns }, kept, artwork }
 }
 
 fn Reader.clue_list(edit self, key: Str, if_missing: Problem) -> List<Clue> {
@@ -85,6 +102,17 @@ fn parse_clue(text: Str) -> Clue? {
   if text == "0" { return clue }
   for word in text.words() { clue.push(try Run.of(try word.parse_digits(10))) }
   clue
+}
+
+fn Reader.kept_areas(edit self) -> List<Area> {
+  items = @value_of("keep") else return []
+  var areas = List<Area>()
+  for item in items.split(',') {
+    areas.push(keep.parse_area(item) else fail @error(:bad_keep))
+  }
+
+  @at += 1
+  areas
 }
 
 // A picture ends at the next line that has a key. Its size isn't taken from the clues, since an

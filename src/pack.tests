@@ -63,6 +63,40 @@ test "a clue is positive numbers, or a lone 0" {
   expect error_after("1 1,", "{clue},") == (6, :bad_clue)
 }
 
+test "items to keep are cells or ranges, and may overlap" {
+  chapters = parse(sample.replace("#.#", "keep: 2 3,1-2 \t 2-3 , 1-1 1\n#.#"))
+  ends = chapters[0].puzzles[0].kept.map(area => {
+    (area.rows.first, area.rows.last, area.columns.first, area.columns.last)
+  })
+
+  expect ends == [(2, 2, 3, 3), (1, 2, 2, 3), (1, 1, 1, 1)]
+}
+
+fn error_keeping(items: Str) -> (Int, Problem)? { error_after("#.#", "keep: {items}\n#.#") }
+
+test "an item to keep can't be empty, malformed, backwards or outside the picture" {
+  empty: List<Str> = ["", ",", "1 1,", ", 1 1", "1 1,, 2 2"]
+  malformed = ["1", "1 1 1", "a 1", "+1 1", "-1 1", "1- 1", "1 - 2 1", "1-2-2 1", "1 1.0"]
+  for items in empty + malformed + ["2-1 1", "1 3-2", "0 1", "1 0-1", "1 9223372036854775808"] {
+    expect error_keeping(items) == (8, :bad_keep)
+  }
+
+  for items in ["3 1", "1 4", "1 1, 2-3 1", "1 1-9223372036854775807"] {
+    expect error_keeping(items) == (8, :keep_outside)
+  }
+}
+
+test "there's one place for a keep line" {
+  expect error_after("columns:", "keep: 1 1\ncolumns:") == (7, :expected_columns)
+  expect error_keeping("1 1\nkeep: 1 2") == (9, :expected_picture)
+  expect error_after("...", "...\nkeep: 1 1") == (10, :expected_puzzle)
+}
+
+test "a malformed item is reported before a broken picture, which has no size to be outside of" {
+  expect error_keeping("1\n#") == (8, :bad_keep)
+  expect error_keeping("1 3\n#") == (10, :uneven_picture)
+}
+
 expect parse("") fails Error { line_number: 1, problem: :no_puzzles }
 expect parse("chapter: A\nallows: easy\n") fails Error { line_number: 3, problem: :no_puzzles }
 expect parse(['\n', 0xff]) fails Error { line_number: 2, problem: :not_utf8 }
