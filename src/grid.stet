@@ -25,6 +25,16 @@ pub fn Grid.column<T: Copy>(self, x: Size) -> List<T> {
   @rows.map(row => row[x])
 }
 
+// Lists every cell, in reading order.
+pub fn Grid.spots(self) -> List<Spot> {
+  var spots = List<Spot>()
+  for y in 0..@rows.size {
+    for x in 0..@width { spots.push(Spot { y, x }) }
+  }
+
+  spots
+}
+
 pub fn Grid.has_line(self, line: Line) -> Bool {
   match line {
     :row(y) => y < @rows.size
