@@ -25,6 +25,12 @@ pub fn draw_pair(first: Picture, second: Picture) -> List<Text> {
   side_by_side(left, right)
 }
 
+// Draws a picture with `+` for each cell to fill, and `-` for each one to clear.
+pub fn draw_changes(before: Picture, after: Picture) -> List<Text> {
+  rows = List.filled_by(before.rows.size, y => changes(before.rows[y], after.rows[y]))
+  numbered(before.width, rows)
+}
+
 pub fn stacked(above: [Text], below: [Text]) -> List<Text> {
   claim keeps_sketches(result, above) and keeps_sketches(result, below)
 
@@ -63,6 +69,19 @@ table contrast(is_filled: Bool, is_filled_in_other: Bool) -> Str {
   false | _     => "."
   true  | true  => "#"
   true  | false => "@"
+}
+
+fn changes(before: [Bool], after: [Bool]) -> Text {
+  require before.size == after.size
+
+  with_spaces(List.filled_by(before.size, x => change(before[x], after[x])))
+}
+
+table change(was_filled: Bool, is_filled: Bool) -> Str {
+  false | false => "."
+  false | true  => "+"
+  true  | false => "-"
+  true  | true  => "#"
 }
 
 pub fn spaced(cells: [Cell]) -> Text {

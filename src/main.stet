@@ -10,12 +10,15 @@ import ./level { Level }
 import ./order { Jump, Ranked }
 import ./pack { Chapter, Puzzle }
 import ./report { Tally }
+import ./retouch { Limit, Suggestion }
 
 // Checks that the picture puzzles in PACK, or on standard input, match their clues and can be
 // solved without guessing, by the reasoning that their chapters allow.
 data Options {
   pack: cli.File?,
   guesses: Size = 10_000,  // give up on finding a stalled puzzle's solutions after N guesses
+  retouch: Limit?,         // suggest the fewest cells to change in each failing puzzle, N at most
+  tries: Limit = 5000,     // give up on a retouch before a size that has more than N sets of cells
 }
 
 Options is cli.Cli { pack as "PACK" }
@@ -52,6 +55,7 @@ fn check_pack(chapters: [Chapter], options: Options) -> Tally {
   }
 
   Console.print(report.summary(tally))
+  if options.retouch is not none { Console.print(report.retouch_summary(tally)) }
   tally
 }
 
@@ -88,6 +92,9 @@ fn check_chapter(chapter: Chapter, options: Options, edit tally: Tally) {
     verdict = check_puzzle(puzzle, chapter.allows, options)
     if verdict.passes() and verdict.play is :fair(level) {
       passing.push(Ranked { name: puzzle.name, level })
+    } else if options.retouch is some(max_cells) {
+      suggestion = retouch_puzzle(puzzle, chapter.allows, max_cells, options.tries)
+      if suggestion is :found(_) { tally.retouched += 1 }
     }
   }
 
@@ -110,6 +117,15 @@ fn check_puzzle(puzzle: Puzzle, allows: Level, options: Options) -> Verdict {
   verdict = check.check(puzzle, allows, options.guesses)
   for line in report.puzzle_lines(puzzle, verdict) { Console.print(line) }
   verdict
+}
+
+fn retouch_puzzle(puzzle: Puzzle, allows: Level, max_cells: Limit, max_tries: Limit) -> Suggestion {
+  // This search can be long too, so the puzzle's verdict goes out first.
+  _ = Stdout.flush()
+
+  suggestion = retouch.suggest(puzzle, allows, max_cells, max_tries)
+  for line in report.suggestion_lines(puzzle.artwork, suggestion) { Console.print(line) }
+  suggestion
 }
 
 fn main() -> u8 {

@@ -358,3 +358,313 @@ test "the example pack gives the example report" with scenarios {
       == CommandResult { exit_code: 1, stdout: example_report.utf8_lossy() }
   })
 }
+
+test "only a puzzle that fails gets a retouch" with scenarios {
+  input = """
+    chapter: Pets
+    allows: medium
+    puzzle: Heart
+    rows: 1 1, 5, 5, 3, 1
+    columns: 2, 4, 4, 4, 2
+    .#.#.
+    #####
+    #####
+    .###.
+    ..#..
+    puzzle: Dog
+    rows: 1, 1 4, 6, 5, 1 1, 1 1
+    columns: 1, 4, 2, 2, 2, 5, 3, 1, 1
+    ......#..
+    #....####
+    .######..
+    .#####...
+    .#...#...
+    .#...#...
+
+    """
+  expected = """
+    Chapter: Pets (allows medium)
+      ok    Heart (line 3): easy
+      FAIL  Dog (line 11): multiple solutions
+            Deduction stalls with 4 cells undecided (?):
+                 1       5
+              1  . . . . . . # . .
+              2  ? ? . . . # # # #
+              3  . # # # # # # . .
+              4  . # # # # # . . .
+              5  . # . . . # . . .
+              6  ? ? . . . # . . .
+            Both of these match the clues (@ is filled in one and blank in the other):
+                 1       5               1       5
+              1  . . . . . . # . .    1  . . . . . . # . .
+              2  . @ . . . # # # #    2  @ . . . . # # # #
+              3  . # # # # # # . .    3  . # # # # # # . .
+              4  . # # # # # . . .    4  . # # # # # . . .
+              5  . # . . . # . . .    5  . # . . . # . . .
+              6  @ . . . . # . . .    6  . @ . . . # . . .
+            Retouch: change 1 cell, and it's easy:
+              clear row 2, column 1
+                 1       5
+              1  . . . . . . # . .
+              2  - . . . . # # # #
+              3  . # # # # # # . .
+              4  . # # # # # . . .
+              5  . # . . . # . . .
+              6  . # . . . # . . .
+              rows: 1, 4, 6, 5, 1 1, 1 1
+              columns: 0, 4, 2, 2, 2, 5, 3, 1, 1
+
+    2 puzzles: 1 passed, 1 failed
+    Retouches: 1 found, 0 not found
+
+    """
+  with_tool(() => {
+    expect run_command("--retouch 1", input: input)
+      == CommandResult { exit_code: 1, stdout: expected }
+  })
+}
+
+test "a retouch leaves kept cells alone, and may change one that harder reasoning decides"
+    with scenarios {
+  input = """
+    chapter: Pets
+    allows: easy
+    puzzle: Dog
+    rows: 1, 1 4, 6, 5, 1 1, 1 1
+    columns: 1, 4, 2, 2, 2, 5, 3, 1, 1
+    keep: 2 1, 4-6 1-2
+    ......#..
+    #....####
+    .######..
+    .#####...
+    .#...#...
+    .#...#...
+    puzzle: Duck
+    rows: 2, 3, 2 1, 7, 6, 4
+    columns: 1, 5, 6, 3, 3, 3, 2, 2
+    keep: 1-3 1-3, 2 1
+    .##.....
+    ###.....
+    .##....#
+    .#######
+    .######.
+    ..####..
+    puzzle: Slash
+    rows: 1, 1
+    columns: 1, 1
+    keep: 1-2 1-2
+    #.
+    .#
+
+    """
+  expected = """
+    Chapter: Pets (allows easy)
+      FAIL  Dog (line 3): multiple solutions
+            Deduction stalls with 4 cells undecided (?):
+                 1       5
+              1  . . . . . . # . .
+              2  ? ? . . . # # # #
+              3  . # # # # # # . .
+              4  . # # # # # . . .
+              5  . # . . . # . . .
+              6  ? ? . . . # . . .
+            Both of these match the clues (@ is filled in one and blank in the other):
+                 1       5               1       5
+              1  . . . . . . # . .    1  . . . . . . # . .
+              2  . @ . . . # # # #    2  @ . . . . # # # #
+              3  . # # # # # # . .    3  . # # # # # # . .
+              4  . # # # # # . . .    4  . # # # # # . . .
+              5  . # . . . # . . .    5  . # . . . # . . .
+              6  @ . . . . # . . .    6  . @ . . . # . . .
+            Retouch: change 2 cells, and it's easy:
+              clear row 1, column 7
+              fill row 2, column 2
+                 1       5
+              1  . . . . . . - . .
+              2  # + . . . # # # #
+              3  . # # # # # # . .
+              4  . # # # # # . . .
+              5  . # . . . # . . .
+              6  . # . . . # . . .
+              rows: 0, 2 4, 6, 5, 1 1, 1 1
+              columns: 1, 5, 2, 2, 2, 5, 2, 1, 1
+      FAIL  Duck (line 13): needs medium reasoning
+            The reasoning that this chapter allows stops with 26 cells undecided (?):
+                 1       5
+              1  ? ? # . ? ? ? ?
+              2  ? # # . ? ? ? ?
+              3  . # # . ? ? ? ?
+              4  ? # # # # # # ?
+              5  ? # # # # # ? ?
+              6  ? ? # # ? ? ? ?
+            The next step is medium, in column 5 (clue 3):
+              from  ? ? ? # # ?
+              to    . . ? # # ?
+            Retouch: change 1 cell, and it's easy:
+              clear row 3, column 8
+                 1       5
+              1  . # # . . . . .
+              2  # # # . . . . .
+              3  . # # . . . . -
+              4  . # # # # # # #
+              5  . # # # # # # .
+              6  . . # # # # . .
+              rows: 2, 3, 2, 7, 6, 4
+              columns: 1, 5, 6, 3, 3, 3, 2, 1
+      FAIL  Slash (line 23): multiple solutions
+            Deduction stalls with 4 cells undecided (?):
+                 1
+              1  ? ?
+              2  ? ?
+            Both of these match the clues (@ is filled in one and blank in the other):
+                 1         1
+              1  . @    1  @ .
+              2  @ .    2  . @
+            Retouch: none found within 2 cells.
+
+    3 puzzles: 0 passed, 3 failed
+    Retouches: 2 found, 1 not found
+
+    """
+  with_tool(() => {
+    expect run_command("--retouch 2", input: input)
+      == CommandResult { exit_code: 1, stdout: expected }
+  })
+}
+
+test "no retouch is found if it would take too many cells" with scenarios {
+  input = """
+    chapter: Ruins
+    allows: hard
+    puzzle: Rubble
+    rows: 1 2, 1 1, 1, 1 2, 1 1 1
+    columns: 1 1, 1 1, 0, 3, 1 1, 2 1
+    .#..##
+    #....#
+    ...#..
+    #..##.
+    .#.#.#
+
+    """
+  expected = """
+    Chapter: Ruins (allows hard)
+      FAIL  Rubble (line 3): multiple solutions
+            Deduction stalls with 8 cells undecided (?):
+                 1       5
+              1  ? ? . . # #
+              2  ? ? . . . #
+              3  . . . # . .
+              4  ? ? . # # .
+              5  ? ? . # . #
+            Both of these match the clues (@ is filled in one and blank in the other):
+                 1       5         1       5
+              1  . # . . # #    1  . # . . # #
+              2  # . . . . #    2  # . . . . #
+              3  . . . # . .    3  . . . # . .
+              4  . @ . # # .    4  @ . . # # .
+              5  @ . . # . #    5  . @ . # . #
+            Retouch: none found within 1 cell.
+
+    1 puzzle: 0 passed, 1 failed
+    Retouches: 0 found, 1 not found
+
+    """
+  with_tool(() => {
+    expect run_command("--retouch 1", input: input)
+      == CommandResult { exit_code: 1, stdout: expected }
+  })
+}
+
+test "a retouch gives up before a size that has too many sets" with scenarios {
+  input = """
+    chapter: Ruins
+    allows: hard
+    puzzle: Rubble
+    rows: 1 2, 1 1, 1, 1 2, 1 1 1
+    columns: 1 1, 1 1, 0, 3, 1 1, 2 1
+    .#..##
+    #....#
+    ...#..
+    #..##.
+    .#.#.#
+    puzzle: Stairs
+    rows: 1, 1, 1, 1
+    columns: 1, 1, 1, 1
+    #...
+    .#..
+    ..#.
+    ...#
+
+    """
+  expected = """
+    Chapter: Ruins (allows hard)
+      FAIL  Rubble (line 3): multiple solutions
+            Deduction stalls with 8 cells undecided (?):
+                 1       5
+              1  ? ? . . # #
+              2  ? ? . . . #
+              3  . . . # . .
+              4  ? ? . # # .
+              5  ? ? . # . #
+            Both of these match the clues (@ is filled in one and blank in the other):
+                 1       5         1       5
+              1  . # . . # #    1  . # . . # #
+              2  # . . . . #    2  # . . . . #
+              3  . . . # . .    3  . . . # . .
+              4  . @ . # # .    4  @ . . # # .
+              5  @ . . # . #    5  . @ . # . #
+            Retouch: change 2 cells, and it's medium:
+              clear row 1, column 2
+              clear row 5, column 2
+                 1       5
+              1  . - . . # #
+              2  # . . . . #
+              3  . . . # . .
+              4  # . . # # .
+              5  . - . # . #
+              rows: 2, 1 1, 1, 1 2, 1 1
+              columns: 1 1, 0, 0, 3, 1 1, 2 1
+      FAIL  Stairs (line 11): multiple solutions
+            Deduction stalls with 16 cells undecided (?):
+                 1
+              1  ? ? ? ?
+              2  ? ? ? ?
+              3  ? ? ? ?
+              4  ? ? ? ?
+            Both of these match the clues (@ is filled in one and blank in the other):
+                 1             1
+              1  . . @ .    1  . . . @
+              2  . . . @    2  . . @ .
+              3  . # . .    3  . # . .
+              4  # . . .    4  # . . .
+            Retouch: gave up before 2 cells. Try a higher --tries.
+
+    2 puzzles: 0 passed, 2 failed
+    Retouches: 1 found, 1 not found
+
+    """
+  with_tool(() => {
+    expect run_command("--retouch 3 --tries 28", input: input)
+      == CommandResult { exit_code: 1, stdout: expected }
+  })
+}
+
+test "the limits on a retouch start at 0" with scenarios {
+  with_tool(() => {
+    expect run_command("--retouch 0", input: good_pack.replace("#.", "##")).stdout
+      .contains("\n        Retouch: only the clues, and it's easy.\n\n")
+    expect run_command("--retouch 0", input: medium_pack).stdout
+      .contains(" Retouch: none found within 0 cells.\n")
+    expect run_command("--retouch {Int.max_value()} --tries 0", input: medium_pack).stdout
+      .contains(" Retouch: gave up before 1 cell. Try a higher --tries.\n")
+    for options in ["--retouch -1", "--retouch x", "--retouch 1 --tries -1"] {
+      expect run_command("{options} pack.txt") is CommandResult { exit_code: 2, stdout: "", .. }
+    }
+  })
+}
+
+test "--tries does nothing by itself" with scenarios {
+  with_tool(() => {
+    expect run_command("--tries 0", input: medium_pack) == run_command("", input: medium_pack)
+  })
+}

@@ -4,13 +4,14 @@ import ./board as boards { Board }
 import ./check { Play, TooHard, Verdict }
 import ./clues { Clue, Clues, StaleClue }
 import ./drawing { stacked }
-import ./grid { Line, Picture }
+import ./grid { Line, Picture, Spot }
 import ./order { Jump }
 import ./pack { Chapter, Puzzle }
+import ./retouch { Retouch, Suggestion }
 import ./search { Solutions }
 import ./sketch { keeps_sketches, shows }
 
-pub data Tally { passed: Int = 0, failed: Int = 0, out_of_order: Int = 0 }
+pub data Tally { passed: Int = 0, failed: Int = 0, out_of_order: Int = 0, retouched: Int = 0 }
 
 pub fn chapter_heading(chapter: Chapter) -> Text {
   "Chapter: {safe(chapter.name)} (allows {chapter.allows.name})"
@@ -56,6 +57,17 @@ pub fn puzzle_lines(puzzle: Puzzle, verdict: Verdict) -> List<Text> {
   stacked([heading], indented(8, stacked(stale, play_lines(verdict.play, puzzle.clues))))
 }
 
+// These end a failing puzzle's part of the report.
+pub fn suggestion_lines(artwork: Picture, suggestion: Suggestion) -> List<Text> {
+  lines: List<Text> = match suggestion {
+    :found(found) => retouch_lines(artwork, found)
+    :none_within(cells) => ["Retouch: none found within {cell_count(cells)}."]
+    :gave_up_before(cells) => ["Retouch: gave up before {cell_count(cells)}. Try a higher --tries."]
+  }
+
+  indented(8, lines)
+}
+
 pub fn puzzle_jump(jump: Jump) -> Text { "  warn  Out of order: {jump_text(jump)}" }
 
 pub fn chapter_jump(jump: Jump) -> Text { "warn  Chapters out of order: {jump_text(jump)}" }
@@ -65,6 +77,10 @@ pub fn summary(tally: Tally) -> Text {
   counts = "{puzzles}: {tally.passed} passed, {tally.failed} failed"
   if tally.out_of_order == 0 { return counts }
   "{counts}, {tally.out_of_order.with_noun("warning", "warnings")}"
+}
+
+pub fn retouch_summary(tally: Tally) -> Text {
+  "Retouches: {tally.retouched} found, {tally.failed - tally.retouched} not found"
 }
 
 fn jump_text(jump: Jump) -> Text {
@@ -132,7 +148,7 @@ fn solution_lines(solutions: Solutions) -> List<Text> {
 fn stuck_lines(opening: Str, board: Board) -> List<Text> {
   claim shows(result, sketch.of_board(board))
 
-  cells = boards.undecided_count(board).with_noun("cell", "cells")
+  cells = cell_count(boards.undecided_count(board))
   stacked(["{opening} with {cells} undecided (?):"], indented(2, drawing.draw_board(board)))
 }
 
@@ -145,9 +161,26 @@ fn stale_lines(stale: [StaleClue], artwork: Picture) -> List<Text> {
   var lines: List<Text> = ["These clues don't match the picture:"]
   for clue in stale { lines.push("  {mismatch(clue)}") }
   lines.push("To match it, write:")
-  lines.push("  rows: {fresh.rows.map(clue => clue_text(clue)).join(", ")}")
-  lines.push("  columns: {fresh.columns.map(clue => clue_text(clue)).join(", ")}")
+  lines.push("  {rows_line(fresh)}")
+  lines.push("  {columns_line(fresh)}")
   lines
+}
+
+fn retouch_lines(artwork: Picture, found: Retouch) -> List<Text> {
+  if found.cells.is_empty() {
+    return ["Retouch: only the clues, and it's {found.level.name}."]
+  }
+
+  opening = "Retouch: change {cell_count(found.cells.size)}, and it's {found.level.name}:"
+  steps = found.cells.map(spot => instruction(artwork, spot))
+  fresh = clues.clues_for(found.picture)
+  drawn = stacked(steps, drawing.draw_changes(artwork, found.picture))
+  stacked([opening], indented(2, stacked(drawn, [rows_line(fresh), columns_line(fresh)])))
+}
+
+fn instruction(artwork: Picture, spot: Spot) -> Text {
+  verb = if artwork.rows[spot.y][spot.x] { "clear" } else { "fill" }
+  "{verb} {line_name(:row(spot.y))}, {line_name(:column(spot.x))}"
 }
 
 fn mismatch(clue: StaleClue) -> Text {
@@ -162,6 +195,14 @@ fn line_name(line: Line) -> Text {
     :column(x) => "column {x + 1}"
   }
 }
+
+fn cell_count(count: Int) -> Text { count.with_noun("cell", "cells") }
+
+fn rows_line(fresh: Clues) -> Text { "rows: {clue_list_text(fresh.rows)}" }
+
+fn columns_line(fresh: Clues) -> Text { "columns: {clue_list_text(fresh.columns)}" }
+
+fn clue_list_text(list: [Clue]) -> Text { list.map(clue => clue_text(clue)).join(", ") }
 
 fn clue_text(clue: Clue) -> Text {
   if clue.is_empty() { "0" } else { clue.map(run => "{run}").join(" ") }
