@@ -1,9 +1,5 @@
 import ./player
-import ./samples { picture, random_picture }
-
-fn puzzle_of(artwork: Picture) -> Puzzle {
-  Puzzle { name: "Test", line_number: 1, clues: clues.clues_for(artwork), artwork }
-}
+import ./samples { picture, puzzle_of, random_picture }
 
 test "a puzzle is too hard exactly when the allowed reasoning can't finish it" {
   var too_hard = 0

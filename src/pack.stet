@@ -4,6 +4,8 @@ import ./grid { Picture }
 import ./keep { Area }
 import ./level { Level }
 
+pub const byte_order_mark = "\u{FEFF}"
+
 pub data Chapter { name: Text, allows: Level, puzzles: List<Puzzle> }
 
 pub data Puzzle {
@@ -12,7 +14,11 @@ pub data Puzzle {
   clues: Clues,
   kept: List<Area> = [],
   artwork: Picture,
+  lines: LineNumbers,
 }
+
+// Where a puzzle's clues and each row of its picture are in the pack, counting from 1.
+pub data LineNumbers { rows: Int, columns: Int, picture: List<Int> }
 
 pub data Error { line_number: Int, problem: Problem }
 
@@ -50,7 +56,7 @@ fn significant_lines(source: [u8]) -> List<SourceLine> {
   for bytes in source.split('\n') {
     number += 1
     line = bytes.utf8() else fail Error { line_number: number, problem: :not_utf8 }
-    text = line.trim_prefix("\u{FEFF}").trim()
+    text = line.trim_prefix(byte_order_mark).trim()
     if not text.is_empty() and not text.starts_with("//") {
       lines.push(SourceLine { number, text })
     }
@@ -74,16 +80,21 @@ fn Reader.puzzle(edit self) -> Puzzle {
   name = copy @field("puzzle", :expected_puzzle)
   line_number = @line_number()
   @at += 1
+  rows_line = @line_number()
   rows = @clue_list("rows", :expected_rows)
+  columns_line = @line_number()
   columns = @clue_list("columns", :expected_columns)
   keep_line = @line_number()
   kept = @kept_areas()
+  picture_start = @at
   artwork = @picture()
   if not kept.all(area => area.is_inside(artwork)) {
     fail Error { line_number: keep_line, problem: :keep_outside }
   }
 
-  Puzzle { name, line_number, clues: Clues { rows, columns }, kept, artwork }
+  picture_lines = @lines[picture_start..@at].map(line => line.number)
+  lines = LineNumbers { rows: rows_line, columns: columns_line, picture: picture_lines }
+  Puzzle { name, line_number, clues: Clues { rows, columns }, kept, artwork, lines }
 }
 
 fn Reader.clue_list(edit self, key: Str, if_missing: Problem) -> List<Clue> {

@@ -20,6 +20,7 @@ fn sample_chapters() -> List<Chapter> {
     line_number: 5,
     clues: Clues { rows: [[1, 1], []], columns: [[1], [], [1]] },
     artwork: picture("#.# ..."),
+    lines: LineNumbers { rows: 6, columns: 7, picture: [8, 9] },
   }
 
   [

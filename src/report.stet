@@ -198,9 +198,9 @@ fn line_name(line: Line) -> Text {
 
 fn cell_count(count: Int) -> Text { count.with_noun("cell", "cells") }
 
-fn rows_line(fresh: Clues) -> Text { "rows: {clue_list_text(fresh.rows)}" }
+pub fn rows_line(fresh: Clues) -> Text { "rows: {clue_list_text(fresh.rows)}" }
 
-fn columns_line(fresh: Clues) -> Text { "columns: {clue_list_text(fresh.columns)}" }
+pub fn columns_line(fresh: Clues) -> Text { "columns: {clue_list_text(fresh.columns)}" }
 
 fn clue_list_text(list: [Clue]) -> Text { list.map(clue => clue_text(clue)).join(", ") }
 

@@ -3,7 +3,7 @@ import ./samples { picture, random_picture }
 
 fn puzzle_of(artwork: Picture, items: [Str] = []) -> Puzzle {
   kept = items.map(item => keep.parse_area(item) else panic("the item is well formed"))
-  Puzzle { name: "Test", line_number: 1, clues: clues_for(artwork), kept, artwork }
+  Puzzle { ..samples.puzzle_of(artwork), kept }
 }
 
 fn cells_of(suggestion: Suggestion) -> List<(Int, Int)>? {

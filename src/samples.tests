@@ -3,7 +3,7 @@ import random
 import ./clues { Clue, Clues, Run }
 import ./grid { Cell, Picture }
 import ./level { Level }
-import ./pack { Chapter, Puzzle }
+import ./pack { Chapter, LineNumbers, Puzzle }
 
 pub fn cells(text: Str) -> List<Bool> { text.bytes.map(byte => byte == '#') }
 
@@ -84,6 +84,21 @@ pub fn clue_list_text(list: [Clue]) -> Text {
     .join(", ")
 }
 
+pub fn row_text(row: [Bool]) -> Text {
+  row.map(is_filled => if is_filled { "#" } else { "." }).join("")
+}
+
+// A puzzle whose clues match, and whose lines follow each other from `line_number` on.
+pub fn puzzle_of(artwork: Picture, line_number: Int = 1) -> Puzzle {
+  lines = LineNumbers {
+    rows: line_number + 1,
+    columns: line_number + 2,
+    picture: List.filled_by(artwork.rows.size, y => line_number + 3 + y),
+  }
+
+  Puzzle { name: "Test", line_number, clues: model_clues(artwork.rows), artwork, lines }
+}
+
 // Returns a pack's text, and the chapters that are in it. Only the first always has a puzzle.
 pub fn random_pack(seed: Int) -> (Text, List<Chapter>) {
   var rng = random.new(u64(seed)), lines = List<Text>(), chapters = List<Chapter>()
@@ -96,10 +111,7 @@ pub fn random_pack(seed: Int) -> (Text, List<Chapter>) {
       lines.push("puzzle: {puzzle.name}")
       lines.push("rows: {clue_list_text(puzzle.clues.rows)}")
       lines.push("columns: {clue_list_text(puzzle.clues.columns)}")
-      for row in puzzle.artwork.rows {
-        lines.push(row.map(is_filled => if is_filled { "#" } else { "." }).join(""))
-      }
-
+      for row in puzzle.artwork.rows { lines.push(row_text(row)) }
       chapter.puzzles.push(puzzle)
     }
 
@@ -144,5 +156,5 @@ fn random_puzzle(edit rng: random.Rng, line_number: Int) -> Puzzle {
   }
 
   artwork = grid.of_rows(rows[0].size, rows)
-  Puzzle { name: "No. {rng.below(1000)}", line_number, clues: written, artwork }
+  Puzzle { ..puzzle_of(artwork, line_number), name: "No. {rng.below(1000)}", clues: written }
 }
