@@ -1,12 +1,13 @@
 // faircheck [PACK]
 //
-// Exits with 0 if every puzzle passes, 1 if any fails, and 2 if the pack couldn't be read or the
-// report couldn't be written.
+// Exits with 0 if every puzzle passes, 1 if any fails, and 2 if the pack couldn't be read or saved,
+// or the report couldn't be written.
 import cli
 import io
 import system
 import ./check { Verdict }
 import ./level { Level }
+import ./mend { Mend }
 import ./order { Jump, Ranked }
 import ./pack { Chapter, Puzzle }
 import ./report { Tally }
@@ -19,7 +20,8 @@ data Options {
   guesses: Size = 10_000,  // give up on finding a stalled puzzle's solutions after N guesses
   retouch: Limit?,         // suggest the fewest cells to change in each failing puzzle, N at most
   tries: Limit = 5000,     // give up on a retouch before a size that has more than N sets of cells
-}
+  save: cli.File?,         // write the pack to FILE, with every retouch that's found
+} where save is none or retouch is not none, "--save needs --retouch"
 
 Options is cli.Cli { pack as "PACK" }
 
@@ -37,15 +39,15 @@ spec fn is_reported(chapter: Chapter) -> Bool {
   every puzzle in chapter.puzzles { check_puzzle(puzzle, chapter.allows, _) returned _ }
 }
 
-// Prints each verdict as soon as it's reached.
-fn check_pack(chapters: [Chapter], options: Options) -> Tally {
+// Prints each verdict as soon as it's reached, and adds each retouch that it suggests to `mends`.
+fn check_pack(chapters: [Chapter], options: Options, edit mends: List<Mend>) -> Tally {
   claim (result.failed == 0) == every chapter in chapters { is_all_fair(chapter) }
   claim every chapter in chapters { is_reported(chapter) }
   claim every jump in chapter_jumps(chapters) { Console.print(report.chapter_jump(jump)) called }
 
   var tally = Tally {}
   for chapter in chapters {
-    check_chapter(chapter, options, edit tally)
+    check_chapter(chapter, options, edit tally, edit mends)
     Console.print("")
   }
 
@@ -55,7 +57,7 @@ fn check_pack(chapters: [Chapter], options: Options) -> Tally {
   }
 
   Console.print(report.summary(tally))
-  if options.retouch is not none { Console.print(report.retouch_summary(tally)) }
+  if options.retouch is not none { Console.print(report.retouch_summary(tally, mends.size)) }
   tally
 }
 
@@ -72,7 +74,7 @@ fn chapter_jumps(chapters: [Chapter]) -> List<Jump> {
   order.jumps(chapters.map(chapter => Ranked { name: chapter.name, level: chapter.allows }))
 }
 
-fn check_chapter(chapter: Chapter, options: Options, edit tally: Tally) {
+fn check_chapter(chapter: Chapter, options: Options, edit tally: Tally, edit mends: List<Mend>) {
   claim is_reported(chapter)
   claim after order.jumps(_) returned jumps {
     every jump in jumps { Console.print(report.puzzle_jump(jump)) called }
@@ -94,7 +96,9 @@ fn check_chapter(chapter: Chapter, options: Options, edit tally: Tally) {
       passing.push(Ranked { name: puzzle.name, level })
     } else if options.retouch is some(max_cells) {
       suggestion = retouch_puzzle(puzzle, chapter.allows, max_cells, options.tries)
-      if suggestion is :found(_) { tally.retouched += 1 }
+      if suggestion is :found(found) {
+        mends.push(Mend { lines: puzzle.lines, picture: found.picture })
+      }
     }
   }
 
@@ -127,6 +131,9 @@ fn retouch_puzzle(puzzle: Puzzle, allows: Level, max_cells: Limit, max_tries: Li
   for line in report.suggestion_lines(puzzle.artwork, suggestion) { Console.print(line) }
   suggestion
 }
+
+// This replaces a file all at once or not at all. Unlike `io.save`, it can also write to a pipe.
+fn save_pack(path: Path, contents: [u8]) { io.save_or_print(path, add => add(contents)) }
 
 fn main() -> u8 {
   // Once a pack has been reported on, the exit code is 0 exactly when all its puzzles are fair.
@@ -169,9 +176,16 @@ fn main() -> u8 {
     )
   }
 
-  tally = check_pack(chapters, options)
+  var mends = List<Mend>()
+  tally = check_pack(chapters, options, edit mends)
   if Stdout.flush() is :failed(reason) {
     return io.report(2, "faircheck: the report couldn't be written: {reason}")
+  }
+
+  if options.save is some(file) {
+    save_pack(file.path(), mend.mended(source, mends)) catch e {
+      return io.report(2, "faircheck: the pack couldn't be saved: {e}")
+    }
   }
 
   if tally.failed == 0 { 0 } else { 1 }

@@ -668,3 +668,164 @@ test "--tries does nothing by itself" with scenarios {
     expect run_command("--tries 0", input: medium_pack) == run_command("", input: medium_pack)
   })
 }
+
+const town_pack = """
+  // Spring pack
+  chapter: Town
+  allows: easy
+  puzzle: Heart
+  rows: 1 1,5,  5, 3, 1
+  columns: 2, 4, 4, 4, 2
+  .#.#.
+  #####
+  #####
+  .###.
+  ..#..
+
+  // The chimney is new.
+  puzzle: House
+  rows: 1, 3, 5, 7, 1 1, 1 1 1, 5
+  columns: 1, 5, 3 1, 4 2, 3 1, 5, 1
+  ...#...
+  ..####.
+  .#####.
+  #######
+  .#...#.
+  .#.#.#.
+  .#####.
+
+  puzzle: Kite
+  rows: 2, 2
+  columns: 2, 2
+  ##..
+  ##..
+  ..#.
+  ...#
+
+  """
+
+fn mended_town_pack() -> Text {
+  town_pack
+    .replace("rows: 1, 3, 5", "rows: 1, 4, 5")
+    .replace("3 1, 5, 1", "3 1, 6, 1")
+    .replace("s: 2, 2\n", "s: 2, 2, 0, 1\n")
+    .replace("\n..#.\n", "\n....\n")
+}
+
+test "the saved pack has every retouch, and passes" with scenarios {
+  before = """
+    Chapter: Town (allows easy)
+      ok    Heart (line 4): easy
+      FAIL  House (line 14): stale clues (as written: easy)
+            These clues don't match the picture:
+              row 2 says 3, but the picture has 4
+              column 6 says 5, but the picture has 6
+            To match it, write:
+              rows: 1, 4, 5, 7, 1 1, 1 1 1, 5
+              columns: 1, 5, 3 1, 4 2, 3 1, 6, 1
+            Retouch: only the clues, and it's easy.
+      FAIL  Kite (line 25): stale clues (as written: easy)
+            These clues don't match the picture:
+              row 3 has no clue, but the picture has 1
+              row 4 has no clue, but the picture has 1
+              column 3 has no clue, but the picture has 1
+              column 4 has no clue, but the picture has 1
+            To match it, write:
+              rows: 2, 2, 1, 1
+              columns: 2, 2, 1, 1
+            Retouch: change 1 cell, and it's easy:
+              clear row 3, column 3
+                 1
+              1  # # . .
+              2  # # . .
+              3  . . - .
+              4  . . . #
+              rows: 2, 2, 0, 1
+              columns: 2, 2, 0, 1
+
+    3 puzzles: 1 passed, 2 failed
+    Retouches: 2 found, 0 not found
+
+    """
+  after = """
+    Chapter: Town (allows easy)
+      ok    Heart (line 4): easy
+      ok    House (line 14): easy
+      ok    Kite (line 25): easy
+
+    3 puzzles: 3 passed, 0 failed
+    Retouches: 0 found, 0 not found
+
+    """
+  with_tool(() => {
+    scenarios.write_file("pack.txt", town_pack)
+    for (file, from) in [("out.txt", "pack.txt"), ("piped.txt", ""), ("pack.txt", "pack.txt")] {
+      expect scenarios.read_file("pack.txt") == town_pack
+      expect run_command("--retouch 2 --save {file} {from}", input: town_pack)
+        == CommandResult { exit_code: 1, stdout: before }
+      expect scenarios.read_file(file) == mended_town_pack()
+      expect run_command("--retouch 0 {file}") == CommandResult { stdout: after }
+    }
+  })
+}
+
+test "a puzzle with no retouch is saved as it was, even if its clues are stale" with scenarios {
+  stale = good_pack.replace("##\n#.", "#.\n.#")
+  with_tool(() => {
+    for (options, input, exit_code) in [
+      ("1", good_pack[..], 0),
+      ("0", stale[..], 1),
+      ("1 --tries 0", stale[..], 1),
+    ] {
+      scenarios.write_file("out.txt", "old")
+      expect run_command("--save out.txt --retouch {options}", input: input).exit_code == exit_code
+      expect scenarios.read_file("out.txt") == input
+    }
+  })
+}
+
+test "--save is refused without --retouch" with scenarios {
+  input = """
+    chapter: Pets
+    allows: easy
+    puzzle: Heart
+    rows: 1 1, 5, 5, 3, 1
+    columns: 2, 4, 4, 4, 2
+    .#.#.
+    #####
+    #####
+    .###.
+    ..#..
+
+    """
+  with_tool(() => {
+    outcome = run_command("--save out.txt", input: input)
+    expect outcome.exit_code == 2 and outcome.stdout == ""
+    expect outcome.stderr.contains("--save needs --retouch")
+    expect scenarios.read_file("out.txt") is none
+  })
+}
+
+test "a mistake in the format saves nothing" with scenarios {
+  with_tool(() => {
+    expect run_command("--retouch 2 --save pack.txt", input: town_pack + "#").exit_code == 2
+    expect scenarios.read_file("pack.txt") == good_pack
+  })
+}
+
+test "a save that fails says so, and leaves the old file" with scenarios {
+  with_tool(() => {
+    scenarios.main_host().edit_disk(disk => { disk.free_bytes = 100 })
+    outcome = run_command("--retouch 2 --save pack.txt", input: town_pack)
+    expect outcome.exit_code == 2 and outcome.stdout.ends_with("2 found, 0 not found\n")
+    expect outcome.stderr.starts_with("faircheck: the pack couldn't be saved: \"pack.txt\": ")
+    expect scenarios.read_file("pack.txt") == good_pack
+  })
+}
+
+test "a pack that's saved over itself is never left partly written" with scenarios {
+  with_tool(() => {
+    scenarios.write_file("pack.txt", town_pack)
+    scenarios.check_all_or_nothing("--retouch 2 --save pack.txt pack.txt")
+  })
+}

@@ -39,3 +39,15 @@ for file in retouched pack; do
   expect_exit 2 check_without_output "$file"
   expect_text err "faircheck: the report couldn't be written"
 done
+
+# Nothing is saved unless the report that describes it has been written.
+save_without_output() { "$PROGRAM" --retouch 1 --save unseen retouched >&-; }
+expect_exit 2 save_without_output
+test ! -e unseen
+
+expect_exit 2 "$PROGRAM" --retouch 1 --save missing/pack retouched
+expect_text err "faircheck: the pack couldn't be saved"
+
+expect_exit 1 "$PROGRAM" --retouch 1 --save retouched retouched
+sed 's/^#\.$/##/; s/2, 1/2, 2/' pack | cmp - retouched
+expect_exit 0 "$PROGRAM" retouched
