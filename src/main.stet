@@ -23,10 +23,14 @@ data Options {
   save: cli.File?,         // write the pack to FILE, with every retouch that's found
 } where save is none or retouch is not none, "--save needs --retouch"
 
-Options is cli.Cli { pack as "PACK" }
+Options is cli.Cli { pack as "PACK", save as "--save FILE" }
 
 // A check can take minutes, so stopping the run there mustn't lose anything that's been printed.
 claim before check.check(_, _, _) {
+  after Console.print(_) returned _ { Stdout.flush called }
+}
+
+claim before retouch.suggest(_, _, _, _) {
   after Console.print(_) returned _ { Stdout.flush called }
 }
 
@@ -136,8 +140,8 @@ fn retouch_puzzle(puzzle: Puzzle, allows: Level, max_cells: Limit, max_tries: Li
 fn save_pack(path: Path, contents: [u8]) { io.save_or_print(path, add => add(contents)) }
 
 fn main() -> u8 {
-  // Once a pack has been reported on, the exit code is 0 exactly when all its puzzles are fair.
-  claim if last Stdout.flush returned :failed(_) {
+  // Once a pack has been reported on and saved, the exit code is 0 exactly when it's all fair.
+  claim if last Stdout.flush returned :failed(_) or save_pack failed _ {
     result == 2
   } else {
     every pack.parse(_) returned parsed {
