@@ -12,6 +12,15 @@ pub type Line = row(Size) | column(Size)
 // Where a cell is: in row y, and column x.
 pub data Spot { y: Size, x: Size }
 
+pub spec fn is_before(a: Spot, b: Spot) -> Bool { a.y < b.y or (a.y == b.y and a.x < b.x) }
+
+// So no cell is listed twice, and a set of cells can only be listed in one way.
+pub spec fn is_in_reading_order(spots: [Spot]) -> Bool {
+  every later in 0..spots.size {
+    every earlier in 0..later { is_before(spots[earlier], spots[later]) }
+  }
+}
+
 pub fn of_rows<T>(width: Size, take rows: List<List<T>>) -> Grid<T> {
   require rows.all(row => row.size == width)
 
@@ -23,16 +32,6 @@ pub fn Grid.column<T: Copy>(self, x: Size) -> List<T> {
   claim result.size == @rows.size and every y, row in @rows { identical(result[y], row[x]) }
 
   @rows.map(row => row[x])
-}
-
-// Lists every cell, in reading order.
-pub fn Grid.spots(self) -> List<Spot> {
-  var spots = List<Spot>()
-  for y in 0..@rows.size {
-    for x in 0..@width { spots.push(Spot { y, x }) }
-  }
-
-  spots
 }
 
 pub fn Grid.has_line(self, line: Line) -> Bool {

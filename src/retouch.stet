@@ -1,10 +1,14 @@
 // Finds the fewest cells to fill or clear so that a picture makes a fair puzzle.
+part proofs/retouch
+
 import ./board as boards { Board }
-import ./clues { clues_for }
-import ./grid { Picture, Spot }
+import ./clues { Clues, clues_for, is_solution }
+import ./game
+import ./grid { Picture, Spot, is_in_reading_order }
 import ./keep { Area }
 import ./level { Level }
 import ./pack { Puzzle }
+import ./remedy { differs_at, is_kept, is_playable, is_undecided, makes_fair, would_do }
 import ./solver
 
 pub type Limit = Int where it >= 0
@@ -13,19 +17,47 @@ pub type Limit = Int where it >= 0
 // With no cells, only the clues have to change.
 pub data Retouch { cells: List<Spot>, picture: Picture, level: Level }
 
+// Its level is the easiest that can finish its picture.
+spec fn Retouch.has_true_level(self) -> Bool {
+  every level: Level {
+    is_playable(@picture, level) == not @level.is_harder_than(level)
+  }
+}
+
 pub type Suggestion = found(Retouch) | none_within(cells: Int) | gave_up_before(cells: Int)
 
 // Tries each size in turn, and gives up before one that has more than `max_tries` sets of cells.
 // The puzzle's written clues play no part.
 pub fn suggest(puzzle: Puzzle, allows: Level, max_cells: Limit, max_tries: Limit) -> Suggestion {
-  attempt = solver.solve(clues_for(puzzle.artwork), allows)
-  if boards.is_finished(attempt.board) {
-    return :found(Retouch { cells: [], picture: puzzle.artwork, level: attempt.level() })
+  claim if result is :found(found) {
+    would_do(found, puzzle, allows) and found.has_true_level() and found.cells.size <= max_cells
   }
 
-  permitted = permitted_cells(attempt.board, puzzle.kept)
+  // Nothing smaller would do.
+  claim every other: Retouch {
+    if would_do(other, puzzle, allows) {
+      match result {
+        :found(found) => other.cells.size >= found.cells.size
+        :none_within(cells) => other.cells.size > cells
+        :gave_up_before(cells) => other.cells.size >= cells
+      }
+    }
+  }
+
+  claim if result is :none_within(cells) { cells == max_cells }
+
+  (board, level) = play(puzzle.artwork, allows)
+  if boards.is_finished(board) {
+    return :found(Retouch { cells: [], picture: puzzle.artwork, level })
+  }
+
+  permitted = permitted_cells(board, puzzle.kept)
   var sets = 1
-  for size in 1..=min(max_cells, permitted.size) {
+  for size in 1..min(max_cells, permitted.size) + 1 {
+    invariant every other: Retouch {
+      if would_do(other, puzzle, allows) { other.cells.size >= size }
+    }
+
     // A number of sets that's too large for an Int is over any limit.
     sets = sets.mul_div(permitted.size - size + 1, size, :floor) else return :gave_up_before(size)
     if sets > max_tries { return :gave_up_before(size) }
@@ -34,13 +66,82 @@ pub fn suggest(puzzle: Puzzle, allows: Level, max_cells: Limit, max_tries: Limit
     }
   }
 
+  prove every other: Retouch {
+    if would_do(other, puzzle, allows) { other.cells.size <= permitted.size }
+  } by {
+    choice_is_no_longer(other.cells, permitted)
+  }
+
   :none_within(max_cells)
 }
 
+// Solves a picture from its own clues. Returns how far that gets, and the hardest level that's
+// used.
+fn play(picture: Picture, allows: Level) -> (Board, Level) {
+  claim boards.is_finished(result.0) == is_playable(picture, allows)
+  claim if boards.is_finished(result.0) {
+    every level: Level {
+      is_playable(picture, level) == not result.1.is_harder_than(level)
+    }
+  } else {
+    every spot: Spot {
+      is_undecided(spot, result.0) == remedy.is_left_undecided(spot, picture, allows)
+    }
+  }
+
+  own = clues_for(picture)
+  prove every other: Clues {
+    if is_solution(picture, other) { other == own }
+  }
+
+  attempt = solver.solve(own, allows)
+  proof game.one_game_decides(attempt.board, own, allows)
+  proof game.all_games_stop_together(attempt.board, own, allows)
+  prove every stuck: Board, level: Level {
+    if game.is_stuck(stuck, own, level) { not game.can_finish(own, level) }
+  } by {
+    game.one_game_decides(stuck, own, level)
+  }
+
+  (attempt.board, attempt.level())
+}
+
 fn permitted_cells(stuck: Board, kept: [Area]) -> List<Spot> {
-  stuck.spots().filter(spot => {
-    stuck.rows[spot.y][spot.x] == :undecided and not kept.any(area => area.has(spot))
-  })
+  claim is_in_reading_order(result)
+  claim every spot: Spot {
+    result.has(spot) == (is_undecided(spot, stuck) and not is_kept(spot, kept))
+  }
+
+  var cells = List<Spot>()
+  for y, row in stuck.rows {
+    invariant is_in_reading_order(cells)
+    invariant every spot: Spot {
+      cells.has(spot) == (spot.y < y and is_undecided(spot, stuck) and not is_kept(spot, kept))
+    }
+
+    for x, cell in row {
+      invariant is_in_reading_order(cells)
+      invariant every spot: Spot {
+        cells.has(spot)
+          == (grid.is_before(spot, Spot { y, x })
+            and is_undecided(spot, stuck)
+            and not is_kept(spot, kept))
+      }
+
+      here = Spot { y, x }
+      if cell == :undecided and not kept.any(area => area.has(here)) { cells.push(here) }
+    }
+  }
+
+  cells
+}
+
+// The cells are the `chosen` ones, and then `more` of the `later` ones.
+spec fn extends(cells: [Spot], chosen: [Spot], more: Int, later: [Spot]) -> Bool {
+  more >= 0
+    and cells.size == chosen.size + more
+    and cells[..chosen.size] == chosen
+    and every at in chosen.size..cells.size { later.has(cells[at]) }
 }
 
 // Returns the best retouch that changes the `chosen` cells and `more` of the `later` ones, if its
@@ -53,11 +154,42 @@ fn best_with(
   later: [Spot],
   to_beat: Int?,
 ) -> Retouch? {
+  proved require is_in_reading_order(chosen + later)
+  claim if result is some(found) {
+    extends(found.cells, chosen, more, later)
+      and makes_fair(found, artwork, allows)
+      and found.has_true_level()
+  }
+
+  claim every other: Retouch {
+    if extends(other.cells, chosen, more, later)
+        and makes_fair(other, artwork, allows)
+        and to_beat is none {
+      result is not none
+    }
+  }
+
   if more == 0 { return try_cells(artwork, allows, chosen, to_beat) }
 
   var best: Retouch? = none, shortest = to_beat
   for at, spot in later {
-    if later.size - at < more { break }
+    invariant if best is some(found) {
+      extends(found.cells, chosen, more, later)
+        and makes_fair(found, artwork, allows)
+        and found.has_true_level()
+    } else {
+      shortest == to_beat
+    }
+
+    invariant every other: Retouch {
+      if extends(other.cells, chosen, more, later)
+          and makes_fair(other, artwork, allows)
+          and to_beat is none {
+        best is not none or extends(other.cells, chosen, more, later[at..])
+      }
+    }
+
+    proof with_or_without(chosen, more, later, at)
     found =
       best_with(artwork, allows, chosen + [spot], more - 1, later[at + 1..], shortest) else continue
     shortest = outline(found.picture)
@@ -68,15 +200,28 @@ fn best_with(
 }
 
 fn try_cells(artwork: Picture, allows: Level, cells: [Spot], to_beat: Int?) -> Retouch? {
+  proved require is_in_reading_order(cells)
+  claim if result is some(found) {
+    found.cells == cells and makes_fair(found, artwork, allows) and found.has_true_level()
+  }
+
+  claim every other: Retouch {
+    if other.cells == cells and makes_fair(other, artwork, allows) and to_beat is none {
+      result is some(found) and found.picture == other.picture
+    }
+  }
+
   picture = changed(artwork, cells)
   if to_beat is some(length) and outline(picture) >= length { return none }
 
-  attempt = solver.solve(clues_for(picture), allows)
-  if not boards.is_finished(attempt.board) { return none }
-  Retouch { cells, picture, level: attempt.level() }
+  (board, level) = play(picture, allows)
+  if boards.is_finished(board) { Retouch { cells, picture, level } } else { none }
 }
 
 fn changed(artwork: Picture, cells: [Spot]) -> Picture {
+  claim every picture: Picture { differs_at(picture, artwork, cells) == (picture == result) }
+  claim differs_at(result, artwork, cells)
+
   rows = List.filled_by(artwork.rows.size, y => List.filled_by(artwork.width, x => {
     artwork.rows[y][x] != cells.has(Spot { y, x })
   }))
