@@ -2,7 +2,7 @@
 import ./board { Board }
 import ./clues { Clues, is_solution }
 import ./game { can_finish, is_stuck }
-import ./grid { Picture, Spot, is_in_reading_order }
+import ./grid { Picture, Spot, is_before, is_in_reading_order }
 import ./keep { Area }
 import ./level { Level }
 import ./pack { Puzzle }
@@ -55,4 +55,38 @@ pub spec fn is_left_undecided(spot: Spot, artwork: Picture, level: Level) -> Boo
 
 pub spec fn is_undecided(spot: Spot, board: Board) -> Bool {
   spot.y < board.rows.size and spot.x < board.width and board.rows[spot.y][spot.x] == :undecided
+}
+
+// Of two retouches of one size, the first is no worse than the second.
+pub spec fn is_as_good(first: Retouch, second: Retouch) -> Bool {
+  (length, other_length) = (outline_of(first.picture), outline_of(second.picture))
+  length < other_length or (length == other_length and is_no_later(first.cells, second.cells))
+}
+
+pub spec fn is_no_later(first: [Spot], second: [Spot]) -> Bool {
+  first == second or any at in 0..min(first.size, second.size) {
+    first[..at] == second[..at] and is_before(first[at], second[at])
+  }
+}
+
+// The number of sides of filled cells that meet a blank cell or the border.
+pub spec fn outline_of(picture: Picture) -> Int {
+  picture.rows.sum(row => edges_in(row))
+    + range_list(0, picture.width).sum(x => edges_in(picture.rows.map(row => row.get(x) == true)))
+}
+
+pub spec fn edges_in(cells: [Bool]) -> Int {
+  range_list(0, cells.size + 1).count(at => has_edge_before(cells, at))
+}
+
+pub spec fn has_edge_before(cells: [Bool], at: Int) -> Bool {
+  (cells.get(at - 1) == true) != (cells.get(at) == true)
+}
+
+// The number of ways to choose `size` of `count` cells, from Pascal's triangle.
+pub spec fn sets_of(count: Int, size: Int) -> Int {
+  claim result >= 0
+  claim if size < 0 or size > max(count, 0) { result == 0 }
+
+  if count <= 0 { Int(size == 0) } else { sets_of(count - 1, size - 1) + sets_of(count - 1, size) }
 }

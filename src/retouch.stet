@@ -8,7 +8,10 @@ import ./grid { Picture, Spot, is_in_reading_order }
 import ./keep { Area }
 import ./level { Level }
 import ./pack { Puzzle }
-import ./remedy { differs_at, is_kept, is_playable, is_undecided, makes_fair, would_do }
+import ./remedy {
+  differs_at, is_as_good, is_kept, is_playable, is_undecided, makes_fair, outline_of, sets_of,
+  would_do,
+}
 import ./solver
 
 pub type Limit = Int where it >= 0
@@ -25,6 +28,14 @@ spec fn Retouch.has_true_level(self) -> Bool {
 }
 
 pub type Suggestion = found(Retouch) | none_within(cells: Int) | gave_up_before(cells: Int)
+
+spec fn Suggestion.last_size_tried(self) -> Int {
+  match self {
+    :found(found) => found.cells.size
+    :none_within(cells) => cells
+    :gave_up_before(cells) => cells - 1
+  }
+}
 
 // Tries each size in turn, and gives up before one that has more than `max_tries` sets of cells.
 // The puzzle's written clues play no part.
@@ -46,6 +57,21 @@ pub fn suggest(puzzle: Puzzle, allows: Level, max_cells: Limit, max_tries: Limit
 
   claim if result is :none_within(cells) { cells == max_cells }
 
+  // A tie goes to the shortest outline, and then to the earliest cells.
+  claim every other: Retouch {
+    if result is :found(found) and would_do(other, puzzle, allows) {
+      other.cells.size > found.cells.size or is_as_good(found, other)
+    }
+  }
+
+  // It gives up at the first size that has too many sets, and nowhere else.
+  spec count = permitted_cells(play(puzzle.artwork, allows).0, puzzle.kept).size
+  claim if result is :gave_up_before(size) {
+    1 <= size <= max_cells and sets_of(count, size) > max_tries
+  }
+
+  claim every size in 1..=result.last_size_tried() { sets_of(count, size) <= max_tries }
+
   (board, level) = play(puzzle.artwork, allows)
   if boards.is_finished(board) {
     return :found(Retouch { cells: [], picture: puzzle.artwork, level })
@@ -57,6 +83,11 @@ pub fn suggest(puzzle: Puzzle, allows: Level, max_cells: Limit, max_tries: Limit
     invariant every other: Retouch {
       if would_do(other, puzzle, allows) { other.cells.size >= size }
     }
+
+    invariant sets == sets_of(permitted.size, size - 1)
+    invariant every smaller in 1..size { sets_of(permitted.size, smaller) <= max_tries }
+
+    proof sets_grow(permitted.size, size)
 
     // A number of sets that's too large for an Int is over any limit.
     sets = sets.mul_div(permitted.size - size + 1, size, :floor) else return :gave_up_before(size)
@@ -144,6 +175,12 @@ spec fn extends(cells: [Spot], chosen: [Spot], more: Int, later: [Spot]) -> Bool
     and every at in chosen.size..cells.size { later.has(cells[at]) }
 }
 
+// It makes the picture fair, with an outline that's shorter than `to_beat`.
+spec fn contends(retouch: Retouch, artwork: Picture, allows: Level, to_beat: Int?) -> Bool {
+  makes_fair(retouch, artwork, allows)
+    and not (to_beat is some(length) and outline_of(retouch.picture) >= length)
+}
+
 // Returns the best retouch that changes the `chosen` cells and `more` of the `later` ones, if its
 // outline is shorter than `to_beat`. Sets are tried in reading order, so the first wins a tie.
 fn best_with(
@@ -157,15 +194,13 @@ fn best_with(
   proved require is_in_reading_order(chosen + later)
   claim if result is some(found) {
     extends(found.cells, chosen, more, later)
-      and makes_fair(found, artwork, allows)
+      and contends(found, artwork, allows, to_beat)
       and found.has_true_level()
   }
 
   claim every other: Retouch {
-    if extends(other.cells, chosen, more, later)
-        and makes_fair(other, artwork, allows)
-        and to_beat is none {
-      result is not none
+    if extends(other.cells, chosen, more, later) and contends(other, artwork, allows, to_beat) {
+      result is some(found) and is_as_good(found, other)
     }
   }
 
@@ -175,17 +210,19 @@ fn best_with(
   for at, spot in later {
     invariant if best is some(found) {
       extends(found.cells, chosen, more, later)
-        and makes_fair(found, artwork, allows)
+        and contends(found, artwork, allows, to_beat)
         and found.has_true_level()
+        and later[..at].has(found.cells[chosen.size])
+        and shortest is some(length)
+        and length == outline_of(found.picture)
     } else {
       shortest == to_beat
     }
 
     invariant every other: Retouch {
-      if extends(other.cells, chosen, more, later)
-          and makes_fair(other, artwork, allows)
-          and to_beat is none {
-        best is not none or extends(other.cells, chosen, more, later[at..])
+      if extends(other.cells, chosen, more, later) and contends(other, artwork, allows, to_beat) {
+        (best is some(found) and is_as_good(found, other))
+          or extends(other.cells, chosen, more, later[at..])
       }
     }
 
@@ -202,11 +239,11 @@ fn best_with(
 fn try_cells(artwork: Picture, allows: Level, cells: [Spot], to_beat: Int?) -> Retouch? {
   proved require is_in_reading_order(cells)
   claim if result is some(found) {
-    found.cells == cells and makes_fair(found, artwork, allows) and found.has_true_level()
+    found.cells == cells and contends(found, artwork, allows, to_beat) and found.has_true_level()
   }
 
   claim every other: Retouch {
-    if other.cells == cells and makes_fair(other, artwork, allows) and to_beat is none {
+    if other.cells == cells and contends(other, artwork, allows, to_beat) {
       result is some(found) and found.picture == other.picture
     }
   }
@@ -232,6 +269,9 @@ fn changed(artwork: Picture, cells: [Spot]) -> Picture {
 // Counts the sides of filled cells that meet a blank cell or the border. Those are the two ends of
 // each run, across and down.
 fn outline(picture: Picture) -> Int {
+  claim result == outline_of(picture)
+
   runs = clues_for(picture)
+  proof runs_give_outline(picture, runs)
   2 * (runs.rows.sum(clue => clue.size) + runs.columns.sum(clue => clue.size))
 }
