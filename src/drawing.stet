@@ -27,7 +27,10 @@ pub fn draw_pair(first: Picture, second: Picture) -> List<Text> {
 
 // Draws a picture with `+` for each cell to fill, and `-` for each one to clear.
 pub fn draw_changes(before: Picture, after: Picture) -> List<Text> {
+  claim shows(result, sketch.of_changes(before, after))
+
   rows = List.filled_by(before.rows.size, y => changes(before.rows[y], after.rows[y]))
+  proof sketch.found_at(rows, sketch.of_changes(before, after), 0, 0)
   numbered(before.width, rows)
 }
 
@@ -73,6 +76,9 @@ table contrast(is_filled: Bool, is_filled_in_other: Bool) -> Str {
 
 fn changes(before: [Bool], after: [Bool]) -> Text {
   require before.size == after.size
+  claim every x in 0..before.size {
+    result.bytes.get(2 * x) == change(before[x], after[x]).bytes[0]
+  }
 
   with_spaces(List.filled_by(before.size, x => change(before[x], after[x])))
 }

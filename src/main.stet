@@ -43,10 +43,18 @@ spec fn is_reported(chapter: Chapter) -> Bool {
   every puzzle in chapter.puzzles { check_puzzle(puzzle, chapter.allows, _) returned _ }
 }
 
+// Each of its failing puzzles has been through `retouch_puzzle`, which prints the suggestion.
+spec fn has_suggestions(chapter: Chapter) -> Bool {
+  every puzzle in chapter.puzzles {
+    check.is_fair(puzzle, chapter.allows) or retouch_puzzle(puzzle, chapter.allows, _, _) returned _
+  }
+}
+
 // Prints each verdict as soon as it's reached, and adds each retouch that it suggests to `mends`.
 fn check_pack(chapters: [Chapter], options: Options, edit mends: List<Mend>) -> Tally {
   claim (result.failed == 0) == every chapter in chapters { is_all_fair(chapter) }
   claim every chapter in chapters { is_reported(chapter) }
+  claim options.retouch is none or every chapter in chapters { has_suggestions(chapter) }
   claim every jump in chapter_jumps(chapters) { Console.print(report.chapter_jump(jump)) called }
 
   var tally = Tally {}
@@ -80,6 +88,7 @@ fn chapter_jumps(chapters: [Chapter]) -> List<Jump> {
 
 fn check_chapter(chapter: Chapter, options: Options, edit tally: Tally, edit mends: List<Mend>) {
   claim is_reported(chapter)
+  claim options.retouch is none or has_suggestions(chapter)
   claim after order.jumps(_) returned jumps {
     every jump in jumps { Console.print(report.puzzle_jump(jump)) called }
   }
@@ -128,6 +137,10 @@ fn check_puzzle(puzzle: Puzzle, allows: Level, options: Options) -> Verdict {
 }
 
 fn retouch_puzzle(puzzle: Puzzle, allows: Level, max_cells: Limit, max_tries: Limit) -> Suggestion {
+  claim result == retouch.suggest(puzzle, allows, max_cells, max_tries)
+  claim io.printed()
+    == report.suggestion_lines(puzzle.artwork, result).flat_map(line => line.bytes + "\n")
+
   // This search can be long too, so the puzzle's verdict goes out first.
   _ = Stdout.flush()
 
@@ -163,6 +176,19 @@ fn main() -> u8 {
 
   claim before check.check(_, _, max_guesses) {
     any cli.read<Options>(_) returned chosen { chosen.guesses == max_guesses }
+  }
+
+  // With --retouch, each failing puzzle gets a suggestion, within the limits that the user chose.
+  claim after cli.read<Options>(_) returned chosen {
+    after pack.parse(_) returned parsed {
+      chosen.retouch is none or every chapter in parsed { has_suggestions(chapter) }
+    }
+  }
+
+  claim before retouch.suggest(_, _, max_cells, max_tries) {
+    any cli.read<Options>(_) returned chosen {
+      chosen.retouch == max_cells and chosen.tries == max_tries
+    }
   }
 
   // The only other way to exit with 0 is --help, which `cli.read` reports by failing.

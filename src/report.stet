@@ -59,6 +59,17 @@ pub fn puzzle_lines(puzzle: Puzzle, verdict: Verdict) -> List<Text> {
 
 // These end a failing puzzle's part of the report.
 pub fn suggestion_lines(artwork: Picture, suggestion: Suggestion) -> List<Text> {
+  // Each cell that changes has a line of its own, and the drawing shows all that changes.
+  claim if suggestion is :found(found) and found.cells.size > 0 {
+    shows(result, sketch.of_changes(artwork, found.picture))
+  }
+
+  claim if suggestion is :found(found) {
+    every at, spot in found.cells {
+      result.get(at + 1) is some(line) and line.bytes.ends_with(instruction(artwork, spot).bytes)
+    }
+  }
+
   lines: List<Text> = match suggestion {
     :found(found) => retouch_lines(artwork, found)
     :none_within(cells) => ["Retouch: none found within {cell_count(cells)}."]
@@ -167,6 +178,11 @@ fn stale_lines(stale: [StaleClue], artwork: Picture) -> List<Text> {
 }
 
 fn retouch_lines(artwork: Picture, found: Retouch) -> List<Text> {
+  claim found.cells.is_empty() or shows(result, sketch.of_changes(artwork, found.picture))
+  claim every at, spot in found.cells {
+    result.get(at + 1) is some(line) and line.bytes.ends_with(instruction(artwork, spot).bytes)
+  }
+
   if found.cells.is_empty() {
     return ["Retouch: only the clues, and it's {found.level.name}."]
   }

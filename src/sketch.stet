@@ -30,6 +30,19 @@ pub spec fn of_picture(picture: Picture, other: Picture) -> Sketch {
   }
 }
 
+// `+` is a cell to fill, and `-` is one to clear.
+pub spec fn of_changes(before: Picture, after: Picture) -> Sketch {
+  Sketch {
+    rows: range_list(0, before.rows.size).map(y => range_list(0, before.width).map(x => {
+      if is_filled(after, x, y) {
+        if is_filled(before, x, y) { u8('#') } else { u8('+') }
+      } else {
+        if is_filled(before, x, y) { u8('-') } else { u8('.') }
+      }
+    })),
+  }
+}
+
 spec fn is_filled(picture: Picture, x: Int, y: Int) -> Bool {
   picture.rows.get(y) is some(row) and row.get(x) == true
 }
