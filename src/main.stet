@@ -34,6 +34,8 @@ claim before retouch.suggest(_, _, _, _) {
   after Console.print(_) returned _ { Stdout.flush called }
 }
 
+claim never uses files except [files.read, save_pack]
+
 spec fn is_all_fair(chapter: Chapter) -> Bool {
   every puzzle in chapter.puzzles { check.is_fair(puzzle, chapter.allows) }
 }
@@ -50,11 +52,22 @@ spec fn has_suggestions(chapter: Chapter) -> Bool {
   }
 }
 
+// The mends are the retouches that have been printed, and no others.
+spec fn are_as_printed(mends: [Mend]) -> Bool {
+  (every one in mends {
+    any retouch_puzzle(puzzle, _, _, _) returned suggestion { mend.of(puzzle, suggestion) == one }
+  })
+    and every retouch_puzzle(puzzle, _, _, _) returned suggestion {
+      if mend.of(puzzle, suggestion) is some(one) { mends.has(one) }
+    }
+}
+
 // Prints each verdict as soon as it's reached, and adds each retouch that it suggests to `mends`.
 fn check_pack(chapters: [Chapter], options: Options, edit mends: List<Mend>) -> Tally {
   claim (result.failed == 0) == every chapter in chapters { is_all_fair(chapter) }
   claim every chapter in chapters { is_reported(chapter) }
   claim options.retouch is none or every chapter in chapters { has_suggestions(chapter) }
+  claim if old mends.size == 0 { are_as_printed(mends) }
   claim every jump in chapter_jumps(chapters) { Console.print(report.chapter_jump(jump)) called }
 
   var tally = Tally {}
@@ -89,6 +102,9 @@ fn chapter_jumps(chapters: [Chapter]) -> List<Jump> {
 fn check_chapter(chapter: Chapter, options: Options, edit tally: Tally, edit mends: List<Mend>) {
   claim is_reported(chapter)
   claim options.retouch is none or has_suggestions(chapter)
+  claim mends.size >= old mends.size
+    and mends[..old mends.size] == old mends
+    and are_as_printed(mends[old mends.size..])
   claim after order.jumps(_) returned jumps {
     every jump in jumps { Console.print(report.puzzle_jump(jump)) called }
   }
@@ -109,9 +125,7 @@ fn check_chapter(chapter: Chapter, options: Options, edit tally: Tally, edit men
       passing.push(Ranked { name: puzzle.name, level })
     } else if options.retouch is some(max_cells) {
       suggestion = retouch_puzzle(puzzle, chapter.allows, max_cells, options.tries)
-      if suggestion is :found(found) {
-        mends.push(Mend { lines: puzzle.lines, picture: found.picture })
-      }
+      if mend.of(puzzle, suggestion) is some(one) { mends.push(one) }
     }
   }
 
@@ -189,6 +203,20 @@ fn main() -> u8 {
     any cli.read<Options>(_) returned chosen {
       chosen.retouch == max_cells and chosen.tries == max_tries
     }
+  }
+
+  // What's saved is the pack that was read, with just the retouches that the written report has.
+  claim before mend.mended(text, applied) {
+    pack.parse(text) returned _ and are_as_printed(applied)
+  }
+
+  claim before save_pack(_, contents) {
+    (any mend.mended(_, _) returned text { text == contents })
+      and after Console.print(_) returned _ { Stdout.flush returned :done }
+  }
+
+  claim after cli.read<Options>(_) returned chosen {
+    chosen.save is none or result == 2 or save_pack returned _
   }
 
   // The only other way to exit with 0 is --help, which `cli.read` reports by failing.
