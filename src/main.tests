@@ -1,7 +1,8 @@
 // These tests run the real main on a simulated machine.
 import server/scenarios { CommandResult, run_command }
-import ./proofreader { proofread }
-import ./samples { random_pack }
+import ./proofreader { proofread, without_retouches }
+import ./retoucher
+import ./samples { model_clues, random_pack }
 
 const good_pack = """
   chapter: One
@@ -827,5 +828,35 @@ test "a pack that's saved over itself is never left partly written" with scenari
   with_tool(() => {
     scenarios.write_file("pack.txt", town_pack)
     scenarios.check_all_or_nothing("--retouch 2 --save pack.txt pack.txt")
+  })
+}
+
+test "a generated pack is retouched and saved as the model says, with the same verdicts"
+    with scenarios {
+  set_time_limit(120s)
+  seed = each(0..40)
+  (max_cells, max_tries) = (seed % 4, 3.pow(1 + seed % 5))
+  (input, chapters) = random_pack(seed)
+
+  var mended = chapters, suggestions = List<(Puzzle, Suggestion)>()
+  for edit chapter in mended {
+    for edit puzzle in chapter.puzzles {
+      if check.check(puzzle, chapter.allows, 0).passes() { continue }
+      suggestion = retoucher.suggest(puzzle, chapter.allows, max_cells, max_tries)
+      suggestions.push((puzzle, suggestion))
+      if suggestion is :found(found) {
+        puzzle.artwork = found.picture
+        puzzle.clues = model_clues(found.picture.rows)
+        expect check.check(puzzle, chapter.allows, 0)
+          == Verdict { stale: [], play: :fair(found.level) }
+      }
+    }
+  }
+
+  with_tool(() => {
+    outcome = run_command("--retouch {max_cells} --tries {max_tries} --save out.txt", input: input)
+    expect CommandResult { ..outcome, stdout: without_retouches(outcome.stdout, suggestions) }
+      == run_command("", input: input)
+    expect scenarios.read_file("out.txt") is some(saved) and pack.parse(saved) == mended
   })
 }

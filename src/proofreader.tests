@@ -5,6 +5,7 @@ import ./grid { Cell, Line }
 import ./level { Level }
 import ./pack { Chapter, Puzzle }
 import ./player { Sheet }
+import ./retouch { Suggestion }
 import ./samples { clue_list_text, model_clues }
 
 const detail_indent = "        "
@@ -35,6 +36,52 @@ pub fn proofread(report: Str, chapters: [Chapter], may_give_up: Bool) -> Int {
   summary = "{counted(passed + failed, "puzzle")}: {passed} passed, {failed} failed{ending}"
   expect page.lines[page.at..] == [summary, ""]
   failed
+}
+
+// Checks the lines that --retouch adds, given each failing puzzle's suggestion, and returns the
+// rest.
+pub fn without_retouches(report: Str, suggestions: [(Puzzle, Suggestion)]) -> Text {
+  var page = Page { lines: report.split('\n').map(line => copy line), may_give_up: false }
+  var rest = List<Text>()
+  for (puzzle, suggestion) in suggestions {
+    while not page.lines[page.at].contains("Retouch: ") { rest.push(page.next()) }
+    expect rest.last_where(line => line.contains(" (line ")) is some(heading)
+      and heading.contains(" (line {puzzle.line_number}): ")
+    page.suggestion(puzzle, suggestion)
+    expect not page.lines[page.at].starts_with(detail_indent)
+  }
+
+  found = suggestions.count(((_, suggestion)) => suggestion is :found(_))
+  last = page.lines.size - 2
+  expect page.lines[last..]
+    == ["Retouches: {found} found, {suggestions.size - found} not found", ""]
+  (rest + page.lines[page.at..last]).join("\n") + "\n"
+}
+
+fn Page.suggestion(edit self, puzzle: Puzzle, suggestion: Suggestion) {
+  words = match suggestion {
+    :found(found) if found.cells.is_empty() => "only the clues, and it's {found.level.name}."
+    :found(found) => "change {counted(found.cells.size, "cell")}, and it's {found.level.name}:"
+    :none_within(cells) => "none found within {counted(cells, "cell")}."
+    :gave_up_before(cells) => "gave up before {counted(cells, "cell")}. Try a higher --tries."
+  }
+
+  expect @detail() == "Retouch: {words}"
+  :found(found) = suggestion else return
+  if found.cells.is_empty() { return }
+
+  var symbols =
+    puzzle.artwork.rows.map(row => row.map(is_filled => cells_text([samples.mark(is_filled)])))
+  for cell in found.cells {
+    (verb, symbol) = if found.picture.rows[cell.y][cell.x] { ("fill", "+") } else { ("clear", "-") }
+    expect @detail() == "  {verb} row {cell.y + 1}, column {cell.x + 1}"
+    symbols[cell.y][cell.x] = symbol
+  }
+
+  expect read_grid(@drawing(symbols.size), symbols[0].size) == symbols
+  fresh = model_clues(found.picture.rows)
+  expect @detail() == "  rows: {clue_list_text(fresh.rows)}"
+  expect @detail() == "  columns: {clue_list_text(fresh.columns)}"
 }
 
 fn Page.warnings(edit self, opening: Str, items: [(Text, Level)]) -> Int {

@@ -43,3 +43,14 @@ tail -n 1 out
 test "$(grep -c '^  ok \|^  FAIL ' out)" = 306
 if grep 'stale clues\|no solution\|gave up' out; then exit 1; fi
 test "$(grep -c ': multiple solutions$' out)" = "$(grep -c 'Both of these match' out)"
+
+# Each retouch that's saved makes one more puzzle pass, and only the cells in the report change.
+code=0
+"$PROGRAM" --guesses 0 --retouch 2 --tries 100 --save mended pack > retouches || code=$?
+test "$code" = 1
+tail -n 1 retouches
+found=$(grep -c 'Retouch: change' retouches)
+test "$("$PROGRAM" --guesses 0 mended | grep -c '^  ok ')" = "$(($(grep -c '^  ok ' out) + found))"
+grep -v : pack > old_cells
+grep -v : mended > new_cells
+test "$(cmp -l old_cells new_cells | wc -l)" -eq "$(grep -c ' fill row \| clear row ' retouches)"
