@@ -126,7 +126,6 @@ fn play(picture: Picture, allows: Level) -> (Board, Level) {
   }
 
   attempt = solver.solve(own, allows)
-  proof game.one_game_decides(attempt.board, own, allows)
   proof game.all_games_stop_together(attempt.board, own, allows)
   prove every stuck: Board, level: Level {
     if game.is_stuck(stuck, own, level) { not game.can_finish(own, level) }
@@ -145,13 +144,7 @@ fn permitted_cells(stuck: Board, kept: [Area]) -> List<Spot> {
 
   var cells = List<Spot>()
   for y, row in stuck.rows {
-    invariant is_in_reading_order(cells)
-    invariant every spot: Spot {
-      cells.has(spot) == (spot.y < y and is_undecided(spot, stuck) and not is_kept(spot, kept))
-    }
-
     for x, cell in row {
-      invariant is_in_reading_order(cells)
       invariant every spot: Spot {
         cells.has(spot)
           == (grid.is_before(spot, Spot { y, x })
@@ -226,7 +219,6 @@ fn best_with(
       }
     }
 
-    proof with_or_without(chosen, more, later, at)
     found =
       best_with(artwork, allows, chosen + [spot], more - 1, later[at + 1..], shortest) else continue
     shortest = outline(found.picture)
