@@ -1,8 +1,11 @@
 # Notes
 
 ## Open questions about the spec
-- **Should `--save` still save when the report can't be written?** The ticket doesn't say. It saves
-  nothing then, even after `| head`, since cells would change that nobody had been told about.
+- **Should `--brief` leave out the two solutions of a puzzle that has several?** Its ticket leaves out
+  every drawing, but SPEC.md and rule 3 allow the words "multiple solutions" only when two are shown.
+  The ticket doesn't mention that rule, so those two are still drawn, which makes the report much
+  longer if many puzzles are ambiguous. For one line each, either the rule could ask only that two
+  were found, or `--brief` could head those puzzles "needs a guess".
 
 ## Rules that must always hold
 1. A cell is deduced only when every valid arrangement of its line agrees.
@@ -21,6 +24,9 @@
    from the picture's own clues.
 10. Saving changes nothing but what the report suggested, and a save that fails leaves the old file
     whole.
+11. The same puzzles pass and fail with `--brief` as without it, with the same warnings, totals and
+    exit code.
+12. `--save` writes the same pack with `--brief` as without it.
 
 ## Other rules
 - Chapters are compared for order by what they allow, and not by the puzzles that are in them.
@@ -44,3 +50,4 @@
   that may be past its edge.
 - A size that's larger than the number of permitted cells has no sets, so it's never given up on.
 - `--save` writes FILE even if no retouch was found.
+- If the report can't be written, even after `| head`, `--save` saves nothing.
