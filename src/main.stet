@@ -17,6 +17,7 @@ import ./retouch { Limit, Suggestion }
 // solved without guessing, by the reasoning that their chapters allow.
 data Options {
   pack: cli.File?,
+  brief: Bool,             // leave out explanations and drawings, but still show multiple solutions
   guesses: Size = 10_000,  // give up on finding a stalled puzzle's solutions after N guesses
   retouch: Limit?,         // suggest the fewest cells to change in each failing puzzle, N at most
   tries: Limit = 5000,     // give up on a retouch before a size that has more than N sets of cells
@@ -140,13 +141,14 @@ fn check_chapter(chapter: Chapter, options: Options, edit tally: Tally, edit men
 fn check_puzzle(puzzle: Puzzle, allows: Level, options: Options) -> Verdict {
   claim result.passes() == check.is_fair(puzzle, allows)
   claim result == check.check(puzzle, allows, options.guesses)
-  claim io.printed() == report.puzzle_lines(puzzle, result).flat_map(line => line.bytes + "\n")
+  claim io.printed()
+    == report.puzzle_lines(puzzle, result, options.brief).flat_map(line => line.bytes + "\n")
 
   // If this loses any output, main's last flush fails too, and reports it.
   _ = Stdout.flush()
 
   verdict = check.check(puzzle, allows, options.guesses)
-  for line in report.puzzle_lines(puzzle, verdict) { Console.print(line) }
+  for line in report.puzzle_lines(puzzle, verdict, options.brief) { Console.print(line) }
   verdict
 }
 

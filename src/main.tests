@@ -860,3 +860,223 @@ test "a generated pack is retouched and saved as the model says, with the same v
     expect scenarios.read_file("out.txt") is some(saved) and pack.parse(saved) == mended
   })
 }
+
+test "a brief report gives each puzzle just its heading" with scenarios {
+  input = """
+    // A small pack with one of each common fault.
+
+    chapter: First steps
+    allows: easy
+
+    puzzle: Heart
+    rows: 1 1, 5, 5, 3, 1
+    columns: 2, 4, 4, 4, 2
+    .#.#.
+    #####
+    #####
+    .###.
+    ..#..
+
+    // The chimney was added after the clues were written.
+    puzzle: House
+    rows: 1, 3, 5, 7, 1 1, 1 1 1, 5
+    columns: 1, 5, 3 1, 4 2, 3 1, 5, 1
+    ...#...
+    ..####.
+    .#####.
+    #######
+    .#...#.
+    .#.#.#.
+    .#####.
+
+    puzzle: Duck
+    rows: 2, 3, 2 1, 7, 6, 4
+    columns: 1, 5, 6, 3, 3, 3, 2, 2
+    .##.....
+    ###.....
+    .##....#
+    .#######
+    .######.
+    ..####..
+
+
+    """
+  expected = """
+    Chapter: First steps (allows easy)
+      ok    Heart (line 6): easy
+      FAIL  House (line 16): stale clues (as written: easy)
+      FAIL  Duck (line 27): needs medium reasoning
+
+    3 puzzles: 1 passed, 2 failed
+
+    """
+  with_tool(() => {
+    scenarios.write_file("pack.txt", input)
+    expect run_command("--brief pack.txt") == CommandResult { exit_code: 1, stdout: expected }
+  })
+}
+
+test "a brief report keeps its chapters and warnings" with scenarios {
+  input = """
+    chapter: Night
+    allows: medium
+    puzzle: Moon
+    rows: 3, 3, 3, 3, 4 1, 5, 3
+    columns: 3, 5, 7, 2 3, 1 2, 1, 1
+    ..###..
+    .###...
+    ###....
+    ###....
+    ####..#
+    .#####.
+    ..###..
+    puzzle: Fish
+    rows: 4 1, 6 2, 2 6, 6 2, 4 1
+    columns: 1, 3, 2 2, 5, 5, 5, 3, 1, 3, 2 2
+    ..####...#
+    .######.##
+    ##.######.
+    .######.##
+    ..####...#
+    chapter: Later
+    allows: hard
+    chapter: Day
+    allows: easy
+    puzzle: Heart
+    rows: 1 1, 5, 5, 3, 1
+    columns: 2, 4, 4, 4, 2
+    .#.#.
+    #####
+    #####
+    .###.
+    ..#..
+
+    """
+  expected = """
+    Chapter: Night (allows medium)
+      ok    Moon (line 3): medium
+      ok    Fish (line 13): easy
+      warn  Out of order: Moon (medium) comes before Fish (easy)
+
+    Chapter: Later (allows hard)
+
+    Chapter: Day (allows easy)
+      ok    Heart (line 25): easy
+
+    warn  Chapters out of order: Later (hard) comes before Day (easy)
+    3 puzzles: 3 passed, 0 failed, 2 warnings
+
+    """
+  with_tool(() => {
+    expect run_command("--brief", input: input) == CommandResult { stdout: expected }
+  })
+}
+
+test "a brief report doesn't explain a guess or a contradiction" with scenarios {
+  input = """
+    chapter: Odd ones
+    allows: hard
+    puzzle: Steps
+    rows: 2, 1 1, 1 1, 1
+    columns: 1, 2, 1 1, 1 1
+    .##.
+    .#.#
+    #.#.
+    ...#
+    puzzle: Heart
+    rows: 1 1, 5, 5, 3, 2
+    columns: 2, 4, 4, 4, 2
+    .#.#.
+    #####
+    #####
+    .###.
+    ..#..
+
+    """
+  expected = """
+    Chapter: Odd ones (allows hard)
+      FAIL  Steps (line 3): needs a guess
+      FAIL  Heart (line 10): stale clues (as written: no solution)
+
+    2 puzzles: 0 passed, 2 failed
+
+    """
+  with_tool(() => {
+    expect run_command("--brief", input: input) == CommandResult { exit_code: 1, stdout: expected }
+  })
+}
+
+test "a mistake in the format is reported in the same way with --brief" with scenarios {
+  input = """
+    chapter: Pets
+    allows: simple
+    puzzle: Heart
+    rows: 1 1, 5, 5, 3, 1
+    columns: 2, 4, 4, 4, 2
+    .#.#.
+    #####
+    #####
+    .###.
+    ..#..
+
+    """
+  with_tool(() => {
+    outcome = run_command("--brief", input: input)
+    expect outcome.exit_code == 2 and outcome.stdout == "" and outcome.stderr.contains("line 2")
+    expect outcome == run_command("", input: input)
+  })
+}
+
+test "a brief report still shows two solutions wherever it says that there are several"
+    with scenarios {
+  input = """
+    chapter: One
+    allows: hard
+    puzzle: Slash
+    rows: 1, 1
+    columns: 1, 1
+    #.
+    .#
+    puzzle: Corner
+    rows: 1, 1
+    columns: 1, 1
+    ##
+    #.
+    """
+  shown = """
+    Chapter: One (allows hard)
+      FAIL  Slash (line 3): multiple solutions
+            Both of these match the clues (@ is filled in one and blank in the other):
+                 1         1
+              1  . @    1  @ .
+              2  @ .    2  . @
+      FAIL  Corner (line 8): stale clues (as written: multiple solutions)
+            Both of these match the clues (@ is filled in one and blank in the other):
+                 1         1
+              1  . @    1  @ .
+              2  @ .    2  . @
+
+    2 puzzles: 0 passed, 2 failed
+
+    """
+  not_shown = """
+    Chapter: One (allows hard)
+      FAIL  Slash (line 3): needs a guess
+      FAIL  Corner (line 8): stale clues (as written: needs a guess)
+
+    2 puzzles: 0 passed, 2 failed
+
+    """
+  with_tool(() => {
+    expect run_command("--brief", input: input) == CommandResult { exit_code: 1, stdout: shown }
+    expect run_command("--brief --guesses 0", input: input)
+      == CommandResult { exit_code: 1, stdout: not_shown }
+  })
+}
+
+test "the help describes --brief, which takes no value" with scenarios {
+  with_tool(() => {
+    expect run_command("--help").stdout.contains("--brief      leave out explanations and drawings")
+    expect run_command("--brief=yes pack.txt") is CommandResult { exit_code: 2, stdout: "", .. }
+  })
+}

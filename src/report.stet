@@ -40,19 +40,25 @@ spec fn shows_solutions(lines: [Text], solutions: Solutions) -> Bool {
   shows(lines, sketch.of_picture(first, second)) and shows(lines, sketch.of_picture(second, first))
 }
 
-pub fn puzzle_lines(puzzle: Puzzle, verdict: Verdict) -> List<Text> {
+pub fn puzzle_lines(puzzle: Puzzle, verdict: Verdict, is_brief: Bool) -> List<Text> {
   // The heading gives the verdict that was reached, and its board and solutions are drawn below.
+  // A brief report leaves out the board.
   claim result.size > 0 and result[0].starts_with(if verdict.passes() { "  ok" } else { "  FAIL" })
   claim result[0].bytes.ends_with(ending(outcome(verdict.play), verdict.stale))
-  claim shows_play(result, verdict.play)
+  claim is_brief or shows_play(result, verdict.play)
+  claim if verdict.play is :stalled(_, solutions) { shows_solutions(result, solutions) }
 
   // Each stale clue has a line of its own.
-  claim every at, clue in verdict.stale {
+  claim is_brief or every at, clue in verdict.stale {
     result.get(at + 2) is some(line) and line.bytes.ends_with(mismatch(clue).bytes)
   }
 
   mark = if verdict.passes() { "ok  " } else { "FAIL" }
   heading = "  {mark}  {safe(puzzle.name)} (line {puzzle.line_number}): {headline(verdict)}"
+  if is_brief {
+    return stacked([heading], indented(8, brief_play_lines(verdict.play)))
+  }
+
   stale = if verdict.stale.is_empty() { [] } else { stale_lines(verdict.stale, puzzle.artwork) }
   stacked([heading], indented(8, stacked(stale, play_lines(verdict.play, puzzle.clues))))
 }
@@ -127,6 +133,14 @@ fn play_lines(play: Play, written: Clues) -> List<Text> {
     :stalled(board, solutions) =>
       stacked(stuck_lines("Deduction stalls", board), solution_lines(solutions))
     :impossible(line) => ["The clues contradict each other: {line_name(line)} can't be completed."]
+  }
+}
+
+// Even a brief report may say that there are multiple solutions only if it shows two.
+fn brief_play_lines(play: Play) -> List<Text> {
+  match play {
+    :stalled(_, solutions) if solutions is :several(_, _) => solution_lines(solutions)
+    else => []
   }
 }
 
