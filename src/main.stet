@@ -125,7 +125,7 @@ fn check_chapter(chapter: Chapter, options: Options, edit tally: Tally, edit men
     if verdict.passes() and verdict.play is :fair(level) {
       passing.push(Ranked { name: puzzle.name, level })
     } else if options.retouch is some(max_cells) {
-      suggestion = retouch_puzzle(puzzle, chapter.allows, max_cells, options.tries)
+      suggestion = retouch_puzzle(puzzle, chapter.allows, max_cells, options)
       if mend.of(puzzle, suggestion) is some(one) { mends.push(one) }
     }
   }
@@ -152,16 +152,19 @@ fn check_puzzle(puzzle: Puzzle, allows: Level, options: Options) -> Verdict {
   verdict
 }
 
-fn retouch_puzzle(puzzle: Puzzle, allows: Level, max_cells: Limit, max_tries: Limit) -> Suggestion {
-  claim result == retouch.suggest(puzzle, allows, max_cells, max_tries)
-  claim io.printed()
-    == report.suggestion_lines(puzzle.artwork, result).flat_map(line => line.bytes + "\n")
+fn retouch_puzzle(puzzle: Puzzle, allows: Level, max_cells: Limit, options: Options) -> Suggestion {
+  claim result == retouch.suggest(puzzle, allows, max_cells, options.tries)
+  claim io.printed() == report.suggestion_lines(puzzle.artwork, result, options.brief)
+    .flat_map(line => line.bytes + "\n")
 
   // This search can be long too, so the puzzle's verdict goes out first.
   _ = Stdout.flush()
 
-  suggestion = retouch.suggest(puzzle, allows, max_cells, max_tries)
-  for line in report.suggestion_lines(puzzle.artwork, suggestion) { Console.print(line) }
+  suggestion = retouch.suggest(puzzle, allows, max_cells, options.tries)
+  for line in report.suggestion_lines(puzzle.artwork, suggestion, options.brief) {
+    Console.print(line)
+  }
+
   suggestion
 }
 

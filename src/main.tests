@@ -1080,3 +1080,111 @@ test "the help describes --brief, which takes no value" with scenarios {
     expect run_command("--brief=yes pack.txt") is CommandResult { exit_code: 2, stdout: "", .. }
   })
 }
+
+test "a brief retouch lists its cells, and is saved" with scenarios {
+  input = """
+    // Spring pack
+    chapter: Town
+    allows: easy
+    puzzle: Heart
+    rows: 1 1, 5, 5, 3, 1
+    columns: 2, 4, 4, 4, 2
+    .#.#.
+    #####
+    #####
+    .###.
+    ..#..
+    puzzle: House
+    rows: 1, 3, 5, 7, 1 1, 1 1 1, 5
+    columns: 1, 5, 3 1, 4 2, 3 1, 5, 1
+    ...#...
+    ..####.
+    .#####.
+    #######
+    .#...#.
+    .#.#.#.
+    .#####.
+    puzzle: Duck
+    rows: 2, 3, 2 1, 7, 6, 4
+    columns: 1, 5, 6, 3, 3, 3, 2, 2
+    keep: 2 1
+    .##.....
+    ###.....
+    .##....#
+    .#######
+    .######.
+    ..####..
+
+    """
+  expected = """
+    Chapter: Town (allows easy)
+      ok    Heart (line 4): easy
+      FAIL  House (line 12): stale clues (as written: easy)
+            Retouch: only the clues, and it's easy.
+      FAIL  Duck (line 22): needs medium reasoning
+            Retouch: change 1 cell, and it's easy:
+              clear row 3, column 8
+
+    3 puzzles: 1 passed, 2 failed
+    Retouches: 2 found, 0 not found
+
+    """
+  after = """
+    Chapter: Town (allows easy)
+      ok    Heart (line 4): easy
+      ok    House (line 12): easy
+      ok    Duck (line 22): easy
+
+    3 puzzles: 3 passed, 0 failed
+    Retouches: 0 found, 0 not found
+
+    """
+  with_tool(() => {
+    scenarios.write_file("pack.txt", input)
+    expect run_command("--retouch 2 --brief --save out.txt pack.txt")
+      == CommandResult { exit_code: 1, stdout: expected }
+    expect run_command("--brief --retouch 0 out.txt") == CommandResult { stdout: after }
+  })
+}
+
+test "a brief report says why there's no retouch" with scenarios {
+  input = """
+    chapter: Pond
+    allows: easy
+    puzzle: Duck
+    rows: 2, 3, 2 1, 7, 6, 4
+    columns: 1, 5, 6, 3, 3, 3, 2, 2
+    .##.....
+    ###.....
+    .##....#
+    .#######
+    .######.
+    ..####..
+    puzzle: Drake
+    rows: 2, 3, 2 1, 7, 6, 4
+    columns: 1, 5, 6, 3, 3, 3, 2, 2
+    keep: 1-6 1-8
+    .##.....
+    ###.....
+    .##....#
+    .#######
+    .######.
+    ..####..
+
+    """
+  expected = """
+    Chapter: Pond (allows easy)
+      FAIL  Duck (line 3): needs medium reasoning
+            Retouch: gave up before 1 cell. Try a higher --tries.
+      FAIL  Drake (line 12): needs medium reasoning
+            Retouch: none found within 1 cell.
+
+    2 puzzles: 0 passed, 2 failed
+    Retouches: 0 found, 2 not found
+
+    """
+  with_tool(() => {
+    expect run_command("--brief --retouch 1 --tries 20", input: input)
+      == CommandResult { exit_code: 1, stdout: expected }
+  })
+}

@@ -64,9 +64,9 @@ pub fn puzzle_lines(puzzle: Puzzle, verdict: Verdict, is_brief: Bool) -> List<Te
 }
 
 // These end a failing puzzle's part of the report.
-pub fn suggestion_lines(artwork: Picture, suggestion: Suggestion) -> List<Text> {
-  // Each cell that changes has a line of its own, and the drawing shows all that changes.
-  claim if suggestion is :found(found) and found.cells.size > 0 {
+pub fn suggestion_lines(artwork: Picture, suggestion: Suggestion, is_brief: Bool) -> List<Text> {
+  // Each cell that changes has a line of its own, and a full report draws all that changes.
+  claim if not is_brief and suggestion is :found(found) and found.cells.size > 0 {
     shows(result, sketch.of_changes(artwork, found.picture))
   }
 
@@ -77,7 +77,7 @@ pub fn suggestion_lines(artwork: Picture, suggestion: Suggestion) -> List<Text> 
   }
 
   lines: List<Text> = match suggestion {
-    :found(found) => retouch_lines(artwork, found)
+    :found(found) => retouch_lines(artwork, found, is_brief)
     :none_within(cells) => ["Retouch: none found within {cell_count(cells)}."]
     :gave_up_before(cells) => ["Retouch: gave up before {cell_count(cells)}. Try a higher --tries."]
   }
@@ -191,8 +191,10 @@ fn stale_lines(stale: [StaleClue], artwork: Picture) -> List<Text> {
   lines
 }
 
-fn retouch_lines(artwork: Picture, found: Retouch) -> List<Text> {
-  claim found.cells.is_empty() or shows(result, sketch.of_changes(artwork, found.picture))
+fn retouch_lines(artwork: Picture, found: Retouch, is_brief: Bool) -> List<Text> {
+  claim is_brief
+    or found.cells.is_empty()
+    or shows(result, sketch.of_changes(artwork, found.picture))
   claim every at, spot in found.cells {
     result.get(at + 1) is some(line) and line.bytes.ends_with(instruction(artwork, spot).bytes)
   }
@@ -203,6 +205,8 @@ fn retouch_lines(artwork: Picture, found: Retouch) -> List<Text> {
 
   opening = "Retouch: change {cell_count(found.cells.size)}, and it's {found.level.name}:"
   steps = found.cells.map(spot => instruction(artwork, spot))
+  if is_brief { return stacked([opening], indented(2, steps)) }
+
   fresh = clues.clues_for(found.picture)
   drawn = stacked(steps, drawing.draw_changes(artwork, found.picture))
   stacked([opening], indented(2, stacked(drawn, [rows_line(fresh), columns_line(fresh)])))
