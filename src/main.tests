@@ -1,6 +1,6 @@
 // These tests run the real main on a simulated machine.
 import server/scenarios { CommandResult, run_command }
-import ./proofreader { proofread, without_retouches }
+import ./proofreader { abridged, proofread, without_retouches }
 import ./retoucher
 import ./samples { model_clues, random_pack }
 
@@ -1186,5 +1186,51 @@ test "a brief report says why there's no retouch" with scenarios {
   with_tool(() => {
     expect run_command("--brief --retouch 1 --tries 20", input: input)
       == CommandResult { exit_code: 1, stdout: expected }
+  })
+}
+
+// Runs the tool with and without --brief, compares all that it does, and returns the brief report.
+fn checked_brief_report(options: Str, input: Str) -> Text {
+  scenarios.write_file("out.txt", "old")
+  full = run_command(options, input: input)
+  saved = scenarios.read_file("out.txt")
+
+  scenarios.write_file("out.txt", "old")
+  brief = run_command("--brief {options}", input: input)
+  expect brief == CommandResult { ..full, stdout: abridged(full.stdout) }
+  expect scenarios.read_file("out.txt") == saved
+  brief.stdout
+}
+
+const kinds_of_brief_line: List<Text> = [
+  "): needs hard reasoning",
+  "): needs a guess",
+  "): multiple solutions",
+  "(as written: multiple solutions)",
+  "(as written: no solution)",
+  "\n\n             1 ",  // This is one wide solution below another.
+  "  Out of order",
+  "Chapters out of order",
+  "Retouch: only the clues",
+  "Retouch: change 2 cells",
+  "Retouch: none found",
+  "Retouch: gave up",
+  " 0 failed",
+]
+
+test "--brief only leaves out lines, and the exit code and the saved pack are the same"
+    with scenarios {
+  set_time_limit(120s)
+  with_tool(() => {
+    var reports = ""
+    for seed in 0..60 {
+      (input, _) = random_pack(seed)
+      guesses = if seed % 3 == 0 { "--guesses {seed % 4}" } else { "" }
+      retouching = "--retouch {seed % 4} --tries {3.pow(1 + seed % 5)} --save out.txt"
+      reports.add(checked_brief_report(guesses, input))
+      reports.add(checked_brief_report("{guesses} {retouching}", input))
+    }
+
+    expect kinds_of_brief_line.filter(kind => not reports.contains(kind)) == []
   })
 }

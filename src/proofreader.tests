@@ -58,6 +58,24 @@ pub fn without_retouches(report: Str, suggestions: [(Puzzle, Suggestion)]) -> Te
   (rest + page.lines[page.at..last]).join("\n") + "\n"
 }
 
+// Returns what --brief has to leave of a full report.
+pub fn abridged(report: Str) -> Text {
+  var kept = List<Text>(), is_in_solutions = false
+  lines = report.split('\n').list()
+  for at, line in lines {
+    // Wide solutions have a blank line between them, which doesn't end the chapter.
+    next_or_same = if line.is_empty() and at + 1 < lines.size { lines[at + 1] } else { line }
+    is_detail = next_or_same.starts_with(detail_indent)
+    words = line.trim_start()
+    is_retouch = ["Retouch: ", "fill row ", "clear row "].any(start => words.starts_with(start))
+    if words.starts_with("Both of these match") { is_in_solutions = true }
+    if is_retouch or not is_detail { is_in_solutions = false }
+    if is_retouch or is_in_solutions or not is_detail { kept.push(line) }
+  }
+
+  kept.join("\n")
+}
+
 fn Page.suggestion(edit self, puzzle: Puzzle, suggestion: Suggestion) {
   words = match suggestion {
     :found(found) if found.cells.is_empty() => "only the clues, and it's {found.level.name}."
