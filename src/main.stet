@@ -210,6 +210,15 @@ fn main() -> u8 {
     }
   }
 
+  // The report is brief exactly when the user asked for that.
+  claim before report.puzzle_lines(_, _, is_brief) {
+    any cli.read<Options>(_) returned chosen { chosen.brief == is_brief }
+  }
+
+  claim before report.suggestion_lines(_, _, is_brief) {
+    any cli.read<Options>(_) returned chosen { chosen.brief == is_brief }
+  }
+
   // What's saved is the pack that was read, with just the retouches that the written report has.
   claim before mend.mended(text, applied) {
     pack.parse(text) returned _ and are_as_printed(applied)

@@ -53,8 +53,11 @@ pub fn puzzle_lines(puzzle: Puzzle, verdict: Verdict, is_brief: Bool) -> List<Te
     result.get(at + 2) is some(line) and line.bytes.ends_with(mismatch(clue).bytes)
   }
 
-  mark = if verdict.passes() { "ok  " } else { "FAIL" }
-  heading = "  {mark}  {safe(puzzle.name)} (line {puzzle.line_number}): {headline(verdict)}"
+  // A brief report has the same heading, and no more unless there are two solutions to show.
+  claim result[0] == puzzle_heading(puzzle, verdict)
+  claim if is_brief and verdict.play is not :stalled(_, :several(_, _)) { result.size == 1 }
+
+  heading = puzzle_heading(puzzle, verdict)
   if is_brief {
     return stacked([heading], indented(8, brief_play_lines(verdict.play)))
   }
@@ -74,6 +77,11 @@ pub fn suggestion_lines(artwork: Picture, suggestion: Suggestion, is_brief: Bool
     every at, spot in found.cells {
       result.get(at + 1) is some(line) and line.bytes.ends_with(instruction(artwork, spot).bytes)
     }
+  }
+
+  // A brief report has just those lines, and the one above them.
+  claim if is_brief {
+    result.size == if suggestion is :found(found) { 1 + found.cells.size } else { 1 }
   }
 
   lines: List<Text> = match suggestion {
@@ -103,6 +111,11 @@ pub fn retouch_summary(tally: Tally, found: Size) -> Text {
 fn jump_text(jump: Jump) -> Text {
   "{safe(jump.harder.name)} ({jump.harder.level.name}) comes before "
     + "{safe(jump.next.name)} ({jump.next.level.name})"
+}
+
+fn puzzle_heading(puzzle: Puzzle, verdict: Verdict) -> Text {
+  mark = if verdict.passes() { "ok  " } else { "FAIL" }
+  "  {mark}  {safe(puzzle.name)} (line {puzzle.line_number}): {headline(verdict)}"
 }
 
 fn headline(verdict: Verdict) -> Text {
