@@ -62,3 +62,54 @@ I saw each of these. None breaks a rule, but each could hurt a user.
   saving the old picture for a retouch of several cells, writing the row clues on the `columns:`
   line, swapping `fill` and `clear`, and printing a false order warning. The program has none of
   these, but README.md's words on saving and on warnings promised more than is proved.
+
+## 2027-01-08, at 48f2d54
+
+No new bug. The code hasn't changed since the review above, so its bug and its questions stand.
+
+### More on what that review found
+
+- **Even `--retouch 1` can take over a minute, on a puzzle that has one solution.** I put nine 100 by
+  100 silhouettes, each of eight random discs, in an easy chapter. Each was checked in about 0.1 s,
+  but three took 67 to 89 s to say `none found within 1 cell`. Two of those were only too hard.
+- **The search can give up on small puzzles:** a 20 by 20 checkerboard of 2 by 2 squares, and a random
+  14 by 12 with one clue written backwards. A higher `--guesses` settled each within 5 s.
+
+### For the owner to decide
+
+I saw each of these. None breaks a rule, but each could hurt a user.
+
+1. **After a resize, `keep:` protects the wrong cells.** Give Dog in examples/pack.txt `keep: 2 1`,
+   the tip of its tail, and `--retouch 2` leaves that alone. Then add a blank row above the picture.
+   The clues are called stale, but nothing is said of `keep:`, and the retouch is
+   `clear row 3, column 1`, which is that tip. Should a resized picture with a `keep:` line get a
+   warning?
+2. **A comment can hide puzzles whose lines end in a bare carriage return.**
+   `(head -13 examples/pack.txt; tr '\n' '\r' < examples/pack.txt) | tmp/main` prints
+   `1 puzzle: 1 passed, 0 failed` and exits with 0. Six more puzzles, of which three fail, were read
+   as one comment. Such files are rare, and one by itself is refused. Should a carriage return in the
+   middle of a line be a mistake in the format?
+3. **A stalled puzzle's `?` cells aren't all the cells that a retouch may change.** The drawing shows
+   where hard reasoning stops, whatever the chapter allows, and the report doesn't say so. In an easy
+   chapter, the picture `#.#..` / `.#.#.` / `#..##` / `.#..#` gets `fill row 1, column 4`, which is
+   drawn as decided. One of the silhouettes had `4 cells undecided`, and then `gave up before 1 cell`
+   with 5,000 tries. Should giving up say how many tries are needed?
+
+### What I tried
+
+- **Whole reports on larger puzzles,** against a new model: 6,000 puzzles of 9 to 15 cells a side, or
+  strips of up to 23, some with a clue written backwards. I compared verdicts, boards, rulers, next
+  steps, pairs of solutions, retouches of up to 4 cells with `keep:`, exit codes and saved packs. All
+  agreed, but for the 14 by 12 above, where the program said that it gave up.
+- **Drawn patterns:** 75 checkerboards, stripes, lattices, spirals and the like, of 15 to 60 cells a
+  side (35 s at worst), and 390 pictures of 20 to 50 with a clue written backwards (27 s at worst).
+  Also ambiguous strips of 1,500 by 2, and clues whose totals don't fit in 64 bits.
+- **Saving** to a private file (it stays private), a hard link (the other name keeps the old pack), a
+  named pipe, /dev/stdout, an open descriptor and a name of 255 bytes, and after a report that went to
+  a full disk. Four runs at once saved one pack in place, 30 times over, and 30 more runs were sent a
+  signal as they saved. The pack was always whole.
+- **The command line:** repeated, cut-off and malformed options, two packs, `-` and empty paths.
+- **Text:** packs joined without a last newline, no-break spaces, Persian, Hebrew and emoji names,
+  a comment at the end of a line, and `keep:` lines that are repeated or out of place.
+
+I couldn't try saving as a user who may not write FILE, since the review ran as root.
