@@ -1,5 +1,6 @@
 // These tests run the real main on a simulated machine.
-import server/scenarios { CommandResult, run_command }
+import tasks
+import server/scenarios { CommandResult, HostProcess, run_command, start_command }
 import ./proofreader { abridged, proofread, without_retouches }
 import ./retoucher
 import ./samples { model_clues, random_pack }
@@ -828,6 +829,41 @@ test "a pack that's saved over itself is never left partly written" with scenari
   with_tool(() => {
     scenarios.write_file("pack.txt", town_pack)
     scenarios.check_all_or_nothing("--retouch 2 --save pack.txt pack.txt")
+  })
+}
+
+const added_puzzle = "puzzle: Dot\nrows: 1\ncolumns: 1\n#\n"
+
+fn outcome_of(process: HostProcess) -> CommandResult {
+  exit_code = process.wait_for_exit(1m) else panic("the run ends")
+  CommandResult { exit_code, stdout: process.stdout(), stderr: process.stderr() }
+}
+
+// Gives a run the town pack on its standard input, but only after `meanwhile` has acted.
+fn save_after(file: Str, meanwhile: fn()) -> CommandResult {
+  process = start_command("--retouch 2 --save {file}")
+  _ = tasks.sleep(1s)
+  meanwhile()
+  process.type_text(town_pack)
+  process.close_input()
+  outcome_of(process)
+}
+
+fn refusal_to_save(file: Str) -> CommandResult {
+  CommandResult {
+    exit_code: 2,
+    stdout: run_command("--retouch 2", input: town_pack).stdout,
+    stderr: "faircheck: the pack couldn't be saved: \"{file}\" changed during the run\n",
+  }
+}
+
+test "a puzzle that's added during the run isn't lost by saving" with scenarios {
+  with_tool(() => {
+    scenarios.write_file("pack.txt", town_pack)
+    outcome =
+      save_after("pack.txt", () => scenarios.write_file("pack.txt", town_pack + added_puzzle))
+    expect scenarios.read_file("pack.txt") == town_pack + added_puzzle
+    expect outcome == refusal_to_save("pack.txt")
   })
 }
 
