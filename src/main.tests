@@ -1,4 +1,6 @@
 // These tests run the real main on a simulated machine.
+import file_details
+import sim
 import tasks
 import server/scenarios { CommandResult, HostProcess, run_command, start_command }
 import ./proofreader { abridged, proofread, without_retouches }
@@ -864,6 +866,78 @@ test "a puzzle that's added during the run isn't lost by saving" with scenarios 
       save_after("pack.txt", () => scenarios.write_file("pack.txt", town_pack + added_puzzle))
     expect scenarios.read_file("pack.txt") == town_pack + added_puzzle
     expect outcome == refusal_to_save("pack.txt")
+  })
+}
+
+// Makes a file hold these contents, or removes it.
+fn set_file(name: Str, contents: Str?) {
+  if contents is some(text) { scenarios.write_file(name, text) } else { io.remove("./{name}") }
+}
+
+test "FILE is saved exactly when it holds what it did at the start, also through a link"
+    with scenarios {
+  states: List<Text?> = [none, "", town_pack, town_pack.replace("Kite", "Kilt"), town_pack + " "]
+  (before, after, file) = (each(states), each(states), each("out.txt", "link.txt"))
+  with_tool(() => {
+    file_details.make_symlink("out.txt", "link.txt")
+    set_file("out.txt", before)
+    outcome = save_after(file, () => set_file("out.txt", after))
+    if after == before {
+      expect outcome == run_command("--retouch 2", input: town_pack)
+      expect scenarios.read_file("out.txt") == mended_town_pack()
+    } else {
+      expect outcome == refusal_to_save(file)
+      expect scenarios.read_file("out.txt") == after
+    }
+
+    expect file_details.link_target("link.txt") == "out.txt".bytes
+  })
+}
+
+test "whenever the pack is edited, the edit is kept, except just before the new file takes its name"
+    with scenarios {
+  with_tool(() => {
+    var outcomes = List<Text>(), operation = 0
+    loop {
+      operation += 1
+      scenarios.write_file("pack.txt", town_pack)
+      (outcome, edit_made) = sim.pause_at_file_operation(
+        operation,
+        1m,
+        () => run_command("--retouch 2 --save pack.txt pack.txt"),
+        _ => scenarios.write_file("pack.txt", town_pack + added_puzzle),
+      )
+
+      if edit_made is none { break }
+      saved = scenarios.read_file("pack.txt")
+      if outcome.exit_code == 2 {
+        expect outcome.stderr == refusal_to_save("pack.txt").stderr
+        expect saved == town_pack + added_puzzle
+        outcomes.push("refused")
+      } else if saved == mended_town_pack() + added_puzzle {
+        outcomes.push("read")
+      } else if saved == town_pack + added_puzzle {
+        outcomes.push("made after the save")
+      } else {
+        expect saved == mended_town_pack()
+        outcomes.push("lost")
+      }
+    }
+
+    expect outcomes.count(kind => kind == "lost") == 1
+    outcomes.dedup()
+    expect outcomes == ["read", "refused", "lost", "made after the save"]
+  })
+}
+
+test "of two runs that save to one file at once, only one does" with scenarios {
+  with_tool(() => {
+    packs = [town_pack, good_pack + "\n"]
+    runs = packs.map(_ => start_command("--retouch 0 --save pack.txt"))
+    _ = tasks.sleep(1s)
+    for at, run in runs { run.type_text(packs[at]) }
+    for run in runs { run.close_input() }
+    expect runs.map(run => outcome_of(run).exit_code) is [1, 2] | [2, 0]
   })
 }
 
