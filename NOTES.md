@@ -28,6 +28,7 @@
 11. The same puzzles pass and fail with `--brief` as without it, with the same warnings, totals and
     exit code.
 12. `--save` writes the same pack with `--brief` as without it.
+13. Saving never overwrites a change that was made to FILE while the pack was being checked.
 
 ## Other rules
 - Chapters are compared for order by what they allow, and not by the puzzles that are in them.
@@ -52,3 +53,5 @@
 - A size that's larger than the number of permitted cells has no sets, so it's never given up on.
 - `--save` writes FILE even if no retouch was found.
 - If the report can't be written, even after `| head`, `--save` saves nothing.
+- A FILE that's there but can't be read isn't saved over, since a change to it couldn't be noticed.
+- A FILE that's changed and then put back, byte for byte, counts as unchanged.

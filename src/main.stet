@@ -6,6 +6,7 @@ import cli
 import io
 import system
 import ./check { Verdict }
+import ./destination
 import ./level { Level }
 import ./mend { Mend }
 import ./order { Jump, Ranked }
@@ -35,7 +36,7 @@ claim before retouch.suggest(_, _, _, _) {
   after Console.print(_) returned _ { Stdout.flush called }
 }
 
-claim never uses files except [files.read, save_pack]
+claim never uses files except [files.read, destination.save]
 
 spec fn is_all_fair(chapter: Chapter) -> Bool {
   every puzzle in chapter.puzzles { check.is_fair(puzzle, chapter.allows) }
@@ -168,12 +169,14 @@ fn retouch_puzzle(puzzle: Puzzle, allows: Level, max_cells: Limit, options: Opti
   suggestion
 }
 
-// This replaces a file all at once or not at all. Unlike `io.save`, it can also write to a pipe.
-fn save_pack(path: Path, contents: [u8]) { io.save_or_print(path, add => add(contents)) }
+fn why_not_saved(error: io.Error) -> LogLine {
+  if error.reason != :changed { return "{error}" }
+  system.unquoted_line("\"{error.path}\" changed during the run")
+}
 
 fn main() -> u8 {
   // Once a pack has been reported on and saved, the exit code is 0 exactly when it's all fair.
-  claim if last Stdout.flush returned :failed(_) or save_pack failed _ {
+  claim if last Stdout.flush returned :failed(_) or destination.save failed _ {
     result == 2
   } else {
     every pack.parse(_) returned parsed {
@@ -224,19 +227,31 @@ fn main() -> u8 {
     pack.parse(text) returned _ and are_as_printed(applied)
   }
 
-  claim before save_pack(_, contents) {
+  claim before destination.save(_, _, contents) {
     (any mend.mended(_, _) returned text { text == contents })
       and after Console.print(_) returned _ { Stdout.flush returned :done }
   }
 
   claim after cli.read<Options>(_) returned chosen {
-    chosen.save is none or result == 2 or save_pack returned _
+    chosen.save is none or result == 2 or destination.save returned _
+  }
+
+  // The save compares FILE with what it held before the pack was read.
+  claim before io.reader_or_stdin(_) {
+    any cli.read<Options>(_) returned chosen { chosen.save is none or destination.look_at called }
+  }
+
+  claim before destination.save(_, compared, _) {
+    every destination.look_at(_) returned found { found == compared }
   }
 
   // The only other way to exit with 0 is --help, which `cli.read` reports by failing.
   claim if result == 0 { pack.parse returned _ or cli.read failed _ }
 
   options = cli.read<Options>("faircheck") catch e { return cli.report(e) }
+
+  // This comes first, or an edit that's made just after the pack is read would go unnoticed.
+  seen = options.save.map(file => destination.look_at(file.path()))
   source = io.reader_or_stdin(options.pack?.path()).read_all() catch e {
     return io.report(2, "faircheck: {e}")
   }
@@ -254,9 +269,9 @@ fn main() -> u8 {
     return io.report(2, "faircheck: the report couldn't be written: {reason}")
   }
 
-  if options.save is some(file) {
-    save_pack(file.path(), mend.mended(source, mends)) catch e {
-      return io.report(2, "faircheck: the pack couldn't be saved: {e}")
+  if options.save is some(file) and seen is some(at_start) {
+    destination.save(file.path(), at_start, mend.mended(source, mends)) catch e {
+      return io.report(2, "faircheck: the pack couldn't be saved: {why_not_saved(e)}")
     }
   }
 

@@ -924,7 +924,9 @@ test "whenever the pack is edited, the edit is kept, except just before the new 
       }
     }
 
-    expect outcomes.count(kind => kind == "lost") == 1
+    // These are the library's operations from its last look at the file up to the rename. The new
+    // file has been written and synced before them.
+    expect outcomes.count(kind => kind == "lost") == 5
     outcomes.dedup()
     expect outcomes == ["read", "refused", "lost", "made after the save"]
   })

@@ -51,3 +51,58 @@ expect_text err "faircheck: the pack couldn't be saved"
 expect_exit 1 "$PROGRAM" --retouch 1 --save retouched retouched
 sed 's/^#\.$/##/; s/2, 1/2, 2/' pack | cmp - retouched
 expect_exit 0 "$PROGRAM" retouched
+
+# A new file gets the usual permissions.
+umask 027
+expect_exit 0 "$PROGRAM" --retouch 0 --save fresh pack
+test "$(ls -l fresh | cut -c 1-10)" = -rw-r-----
+
+# A stream isn't compared with what it held, even if it's redirected to a file that the report fills.
+expect_exit 0 "$PROGRAM" --retouch 0 pack
+cat out pack > report_and_pack
+ln -s /dev/stdout link_to_stdout
+for stream in /dev/stdout /dev/fd/1 link_to_stdout; do
+  expect_exit 0 "$PROGRAM" --retouch 0 --save "$stream" pack
+  cmp report_and_pack out
+  "$PROGRAM" --retouch 0 --save "$stream" pack | cmp report_and_pack -
+done
+
+expect_exit 0 "$PROGRAM" --retouch 0 --save /dev/stderr pack
+cmp pack err
+expect_exit 0 "$PROGRAM" --retouch 0 --save /dev/fd/3 pack 3> third
+cmp pack third
+expect_exit 0 "$PROGRAM" --retouch 0 --save /dev/null pack
+
+mkfifo pipe
+timeout 60 cat pipe > piped &
+expect_exit 0 "$PROGRAM" --retouch 0 --save pipe pack
+wait
+cmp pack piped
+
+# Saves to $1, and runs the command $2 once the run has begun. It has begun by the time that it has
+# taken more blank lines than a pipe can hold.
+save_during() {
+  { yes '' | head -n 2000000; eval "$2"; cat pack; } | "$PROGRAM" --retouch 0 --save "$1"
+}
+
+expect_refusal() {
+  expect_exit 2 save_during "$@"
+  expect_text out '1 puzzle: 1 passed, 0 failed'
+  expect_text err 'changed during the run'
+}
+
+# An edit is noticed even if it keeps the size and the date, and a new date alone is no change.
+echo old > edited
+touch -r pack edited
+expect_refusal edited 'echo new > edited; touch -r pack edited'
+expect_text edited new
+expect_exit 0 save_during edited 'touch -t 200001010000 edited'
+expect_text edited Corner
+
+# FILE may also go with its folder, or become another kind of thing.
+mkdir folder
+echo old > folder/pack
+expect_refusal folder/pack 'rm -r folder'
+expect_refusal edited 'rm edited; mkfifo edited'
+expect_refusal edited 'rm edited; echo new > edited'
+expect_text edited new
