@@ -788,6 +788,139 @@ test "a puzzle with no retouch is saved as it was, even if its clues are stale" 
   })
 }
 
+test "a picture that was cut short isn't retouched, and keeps its clues when the pack is saved"
+    with scenarios {
+  input = """
+    chapter: Town
+    allows: easy
+    puzzle: House
+    rows: 1, 3, 5, 7, 1 1, 1 1 1, 5
+    columns: 1, 5, 3 1, 4 2, 3 1, 5, 1
+    ...#...
+    ..####.
+    .#####.
+    #######
+    .#...#.
+    .#.#.#.
+    .#####.
+    puzzle: Heart
+    rows: 1 1, 5, 5, 3, 1
+    columns: 2, 4, 4, 4, 2
+    .#.#.
+    #####
+    #####
+
+    """
+  brief = """
+    Chapter: Town (allows easy)
+      FAIL  House (line 3): stale clues (as written: easy)
+            Retouch: only the clues, and it's easy.
+      FAIL  Heart (line 13): stale clues (as written: easy)
+            Retouch: not tried, since the picture isn't the size of its clues.
+
+    2 puzzles: 0 passed, 2 failed
+    Retouches: 1 found, 1 not found
+
+    """
+  after = """
+    Chapter: Town (allows easy)
+      ok    House (line 3): easy
+      FAIL  Heart (line 13): stale clues (as written: easy)
+            These clues don't match the picture:
+              row 4 says 3, but the picture has no such line
+              row 5 says 1, but the picture has no such line
+              column 2 says 4, but the picture has 3
+              column 3 says 4, but the picture has 2
+              column 4 says 4, but the picture has 3
+            To match it, write:
+              rows: 1 1, 5, 5
+              columns: 2, 3, 2, 3, 2
+            Retouch: not tried, since the picture isn't the size of its clues.
+
+    2 puzzles: 1 passed, 1 failed
+    Retouches: 0 found, 1 not found
+
+    """
+  with_tool(() => {
+    scenarios.write_file("pack.txt", input)
+    expect run_command("--brief --retouch 0 --save pack.txt pack.txt")
+      == CommandResult { exit_code: 1, stdout: brief }
+    expect scenarios.read_file("pack.txt")
+      == input.replace("rows: 1, 3, 5", "rows: 1, 4, 5").replace("3 1, 5, 1", "3 1, 6, 1")
+    expect run_command("--retouch 1 pack.txt") == CommandResult { exit_code: 1, stdout: after }
+  })
+}
+
+test "a resized picture is retouched only if it just grew, and has no keep line" with scenarios {
+  input = """
+    chapter: Pets
+    allows: medium
+    puzzle: Taller, kept
+    rows: 1, 1 4, 6, 5, 1 1, 1 1
+    columns: 1, 4, 2, 2, 2, 5, 3, 1, 1
+    keep: 2 1
+    .........
+    ......#..
+    #....####
+    .######..
+    .#####...
+    .#...#...
+    .#...#...
+    puzzle: Taller
+    rows: 1, 1 4, 6, 5, 1 1, 1 1
+    columns: 1, 4, 2, 2, 2, 5, 3, 1, 1
+    .........
+    ......#..
+    #....####
+    .######..
+    .#####...
+    .#...#...
+    .#...#...
+    puzzle: Taller and narrower
+    rows: 1, 1 4, 6, 5, 1 1, 1 1
+    columns: 1, 4, 2, 2, 2, 5, 3, 1, 1
+    ........
+    ......#.
+    #....###
+    .######.
+    .#####..
+    .#...#..
+    .#...#..
+    puzzle: Same size, kept
+    rows: 1, 1 4, 6, 5, 1 1, 1 1
+    columns: 1, 4, 2, 2, 2, 5, 3, 1, 1
+    keep: 2 1
+    ......#..
+    #....####
+    .######..
+    .#####...
+    .#...#...
+    .#...#...
+
+    """
+  expected = """
+    Chapter: Pets (allows medium)
+      FAIL  Taller, kept (line 3): stale clues (as written: needs a guess)
+            Retouch: not tried, since the picture isn't the size of its clues.
+      FAIL  Taller (line 14): stale clues (as written: needs a guess)
+            Retouch: change 1 cell, and it's easy:
+              clear row 3, column 1
+      FAIL  Taller and narrower (line 24): stale clues (as written: needs a guess)
+            Retouch: not tried, since the picture isn't the size of its clues.
+      FAIL  Same size, kept (line 34): needs a guess
+            Retouch: change 1 cell, and it's medium:
+              fill row 2, column 2
+
+    4 puzzles: 0 passed, 4 failed
+    Retouches: 2 found, 2 not found
+
+    """
+  with_tool(() => {
+    expect run_command("--brief --retouch 2 --guesses 0", input: input)
+      == CommandResult { exit_code: 1, stdout: expected }
+  })
+}
+
 test "--save is refused without --retouch" with scenarios {
   input = """
     chapter: Pets
