@@ -921,6 +921,28 @@ test "a resized picture is retouched only if it just grew, and has no keep line"
   })
 }
 
+test "whichever way a picture is resized, it's either refused and saved as it was, or mended"
+    with scenarios {
+  (height, width, keep_line) = (each(2..=4), each(2..=4), each("", "keep: 1 1\n"))
+  opening = "chapter: A\nallows: easy\npuzzle: B\n"
+  picture = keep_line + ("#".repeat(width) + "\n").repeat(height)
+  input = opening + "rows: 1,1,  1\ncolumns: 0,3,0\n" + picture
+  is_refused = height < 3 or width < 3 or (keep_line != "" and (height, width) != (3, 3))
+  with_tool(() => {
+    report = run_command("--retouch 1 --save out.txt", input: input).stdout
+    if is_refused {
+      expect report.contains(
+        " Retouch: not tried, since the picture isn't the size of its clues.\n"
+      )
+      expect report.ends_with("Retouches: 0 found, 1 not found\n")
+      expect scenarios.read_file("out.txt") == input
+    } else {
+      expect report.ends_with("Retouches: 1 found, 0 not found\n")
+      expect run_command("out.txt").exit_code == 0
+    }
+  })
+}
+
 test "--save is refused without --retouch" with scenarios {
   input = """
     chapter: Pets

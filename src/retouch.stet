@@ -44,6 +44,16 @@ pub fn suggest(puzzle: Puzzle, allows: Level, max_cells: Limit, max_tries: Limit
     would_do(found, puzzle, allows) and found.has_true_level() and found.cells.size <= max_cells
   }
 
+  // Saving a retouch rewrites the clues, so each written clue has to have its line in the picture.
+  // And kept cells can only be found again in a picture of the size that they were chosen in.
+  claim if result is :found(found) {
+    extra_rows = found.picture.rows.size - puzzle.clues.rows.size
+    extra_columns = found.picture.width - puzzle.clues.columns.size
+    extra_rows >= 0
+      and extra_columns >= 0
+      and (puzzle.kept.size == 0 or extra_rows + extra_columns == 0)
+  }
+
   // Nothing smaller would do.
   claim every other: Retouch {
     if would_do(other, puzzle, allows) {
