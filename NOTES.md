@@ -29,6 +29,7 @@
     exit code.
 12. `--save` writes the same pack with `--brief` as without it.
 13. Saving never overwrites a change that was made to FILE while the pack was being checked.
+14. A retouch that's refused changes nothing in the saved pack.
 
 ## Other rules
 - Chapters are compared for order by what they allow, and not by the puzzles that are in them.
@@ -51,6 +52,8 @@
 - A picture with a mistake in it has no size, so that mistake is reported ahead of a `keep:` item
   that may be past its edge.
 - A size that's larger than the number of permitted cells has no sets, so it's never given up on.
+- A resized picture's retouch is refused whatever `--retouch` and `--tries` are, even if only its clues
+  would have to change.
 - `--save` writes FILE even if no retouch was found.
 - If the report can't be written, even after `| head`, `--save` saves nothing.
 - A FILE that's there but can't be read isn't saved over, since a change to it couldn't be noticed.

@@ -1482,6 +1482,7 @@ const kinds_of_brief_line: List<Text> = [
   "Retouch: change 2 cells",
   "Retouch: none found",
   "Retouch: gave up",
+  "Retouch: not tried",
   " 0 failed",
 ]
 

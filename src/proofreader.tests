@@ -82,6 +82,7 @@ fn Page.suggestion(edit self, puzzle: Puzzle, suggestion: Suggestion) {
     :found(found) => "change {counted(found.cells.size, "cell")}, and it's {found.level.name}:"
     :none_within(cells) => "none found within {counted(cells, "cell")}."
     :gave_up_before(cells) => "gave up before {counted(cells, "cell")}. Try a higher --tries."
+    :not_tried => "not tried, since the picture isn't the size of its clues."
   }
 
   expect @detail() == "Retouch: {words}"

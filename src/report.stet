@@ -88,6 +88,7 @@ pub fn suggestion_lines(artwork: Picture, suggestion: Suggestion, is_brief: Bool
     :found(found) => retouch_lines(artwork, found, is_brief)
     :none_within(cells) => ["Retouch: none found within {cell_count(cells)}."]
     :gave_up_before(cells) => ["Retouch: gave up before {cell_count(cells)}. Try a higher --tries."]
+    :not_tried => ["Retouch: not tried, since the picture isn't the size of its clues."]
   }
 
   indented(8, lines)

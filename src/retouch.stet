@@ -27,18 +27,23 @@ spec fn Retouch.has_true_level(self) -> Bool {
   }
 }
 
-pub type Suggestion = found(Retouch) | none_within(cells: Int) | gave_up_before(cells: Int)
+pub type Suggestion =
+  | found(Retouch)
+  | none_within(cells: Int)
+  | gave_up_before(cells: Int)
+  | not_tried  // The picture has been resized, and nothing tells what the artist meant.
 
 spec fn Suggestion.last_size_tried(self) -> Int {
   match self {
     :found(found) => found.cells.size
     :none_within(cells) => cells
     :gave_up_before(cells) => cells - 1
+    :not_tried => 0
   }
 }
 
 // Tries each size in turn, and gives up before one that has more than `max_tries` sets of cells.
-// The puzzle's written clues play no part.
+// Of the puzzle's written clues, only their number plays a part.
 pub fn suggest(puzzle: Puzzle, allows: Level, max_cells: Limit, max_tries: Limit) -> Suggestion {
   claim if result is :found(found) {
     would_do(found, puzzle, allows) and found.has_true_level() and found.cells.size <= max_cells
@@ -46,13 +51,13 @@ pub fn suggest(puzzle: Puzzle, allows: Level, max_cells: Limit, max_tries: Limit
 
   // Saving a retouch rewrites the clues, so each written clue has to have its line in the picture.
   // And kept cells can only be found again in a picture of the size that they were chosen in.
-  claim if result is :found(found) {
-    extra_rows = found.picture.rows.size - puzzle.clues.rows.size
-    extra_columns = found.picture.width - puzzle.clues.columns.size
-    extra_rows >= 0
+  // No other puzzle is refused.
+  spec extra_rows = puzzle.artwork.rows.size - puzzle.clues.rows.size
+  spec extra_columns = puzzle.artwork.width - puzzle.clues.columns.size
+  claim (result is not :not_tried)
+    == (extra_rows >= 0
       and extra_columns >= 0
-      and (puzzle.kept.size == 0 or extra_rows + extra_columns == 0)
-  }
+      and (puzzle.kept.size == 0 or extra_rows + extra_columns == 0))
 
   // Nothing smaller would do.
   claim every other: Retouch {
@@ -61,6 +66,7 @@ pub fn suggest(puzzle: Puzzle, allows: Level, max_cells: Limit, max_tries: Limit
         :found(found) => other.cells.size >= found.cells.size
         :none_within(cells) => other.cells.size > cells
         :gave_up_before(cells) => other.cells.size >= cells
+        :not_tried => true
       }
     }
   }
@@ -81,6 +87,8 @@ pub fn suggest(puzzle: Puzzle, allows: Level, max_cells: Limit, max_tries: Limit
   }
 
   claim every size in 1..=result.last_size_tried() { sets_of(count, size) <= max_tries }
+
+  if is_resize_unclear(puzzle) { return :not_tried }
 
   (board, level) = play(puzzle.artwork, allows)
   if boards.is_finished(board) {
@@ -114,6 +122,14 @@ pub fn suggest(puzzle: Puzzle, allows: Level, max_cells: Limit, max_tries: Limit
   }
 
   :none_within(max_cells)
+}
+
+// A picture that shrank may have been cut short, and one that grew may have moved its kept cells.
+fn is_resize_unclear(puzzle: Puzzle) -> Bool {
+  (height, width) = (puzzle.clues.rows.size, puzzle.clues.columns.size)
+  has_shrunk = puzzle.artwork.rows.size < height or puzzle.artwork.width < width
+  has_grown = puzzle.artwork.rows.size > height or puzzle.artwork.width > width
+  has_shrunk or (has_grown and not puzzle.kept.is_empty())
 }
 
 // Solves a picture from its own clues. Returns how far that gets, and the hardest level that's

@@ -24,6 +24,7 @@ test "it suggests what the model does, on pictures that reach every kind of answ
       :found(found) => "{found.cells.size}"
       :none_within(_) => "none"
       :gave_up_before(_) => "gave up"
+      :not_tried => panic("each picture has the size of its clues")
     })
   }
 
@@ -42,10 +43,11 @@ test "the shortest outline wins, and then the earliest cell that isn't kept" {
   expect cells_of(suggest(puzzle_of(slash, ["1 2", "2 1"]), :easy, 1, 9)) == [(1, 1)]
 }
 
-test "the written clues make no difference" {
+test "the written clues make no difference, unless they're for a larger picture" {
   puzzle = puzzle_of(picture(each("#. .#", "## #.")))
-  stale = Puzzle { ..puzzle, clues: clues_for(picture("###")) }
+  stale = Puzzle { ..puzzle, clues: clues_for(picture(each("#", "##", "## ##"))) }
   expect suggest(stale, :easy, 1, 9) == suggest(puzzle, :easy, 1, 9)
+  expect suggest(Puzzle { ..puzzle, clues: clues_for(picture("###")) }, :easy, 1, 9) == :not_tried
 }
 
 test "a size is tried if it has no more sets than the limit, whatever the smaller ones had" {

@@ -8,6 +8,15 @@ import ./retouch { Retouch, Suggestion }
 import ./samples { model_clues }
 
 pub fn suggest(puzzle: Puzzle, allows: Level, max_cells: Int, max_tries: Int) -> Suggestion {
+  drawn = model_clues(puzzle.artwork.rows)
+  sizes = [
+    (drawn.rows.size, puzzle.clues.rows.size),
+    (drawn.columns.size, puzzle.clues.columns.size),
+  ]
+  if sizes.any(((has, says)) => has < says or (has != says and puzzle.kept != [])) {
+    return :not_tried
+  }
+
   if tried(puzzle, allows, []) is some(only_clues) { return :found(only_clues) }
 
   cells = permitted(puzzle, allows)
