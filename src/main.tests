@@ -363,6 +363,48 @@ test "the example pack gives the example report" with scenarios {
   })
 }
 
+test "a pack whose lines end in bare carriage returns can't hide in a comment" with scenarios {
+  example = example_pack.utf8_lossy()
+  input = example.lines()[..13].join("\n") + "\n" + example.replace("\n", "\r")
+  stderr = "faircheck: line 14: the line has a carriage return inside it\n"
+  with_tool(() => {
+    expect run_command("", input: input) == CommandResult { exit_code: 2, stderr }
+  })
+}
+
+test "a puzzle whose lines end in bare carriage returns can't hide in a name" with scenarios {
+  input = "chapter: Town\nallows: easy\n"
+    + "puzzle: House\rrows: 1, 3, 5, 7, 1 1, 1 1 1, 5\rcolumns: 1, 5, 3 1, 4 2, 3 1, 5, 1\r"
+    + "...#...\r..####.\r.#####.\r#######\r.#...#.\r.#.#.#.\r.#####.\r"
+    + "puzzle: Heart\nrows: 1 1, 5, 5, 3, 1\ncolumns: 2, 4, 4, 4, 2\n"
+    + ".#.#.\n#####\n#####\n.###.\n..#..\n"
+  stderr = "faircheck: line 3: the line has a carriage return inside it\n"
+  with_tool(() => {
+    expect run_command("", input: input) == CommandResult { exit_code: 2, stderr }
+  })
+}
+
+test "carriage returns in the space at either end of a line are ignored, and saved" with scenarios {
+  input = "// From another editor\r\nchapter: Town\r\r\nallows: easy\n\rpuzzle: Heart \r\n"
+    + "rows: 1 1, 5, 5, 3, 1 \r\ncolumns: 2, 4, 4, 4, 2 \r\n"
+    + ".#.#. \r\n##### \r\n##### \r\n.###. \r\n..#.. \r"
+  expected = """
+    Chapter: Town (allows easy)
+      ok    Heart (line 4): easy
+
+    1 puzzle: 1 passed, 0 failed
+
+    """
+  with_tool(() => {
+    expect run_command("", input: input) == CommandResult { stdout: expected }
+
+    indented = input.replace("\n", "\n\r \r")
+    stale = indented.replace("3, 1", "3, 2")
+    expect run_command("--retouch 0 --save out.txt", input: stale).exit_code == 1
+    expect scenarios.read_file("out.txt") == indented
+  })
+}
+
 test "only a puzzle that fails gets a retouch" with scenarios {
   input = """
     chapter: Pets
