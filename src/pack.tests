@@ -1,3 +1,4 @@
+import random
 import ./samples { picture, random_pack }
 
 const sample = """
@@ -38,6 +39,44 @@ test "a byte-order mark, CR LF and indentation make no difference" {
 test "a generated pack reads back as it was written" (seed: u16) {
   (text, chapters) = random_pack(seed)
   expect parse(text) == chapters
+}
+
+// Numbers the lines that a line feed ends, and finds the first that holds two of the pack's lines.
+fn first_joined_line(text: Str) -> Int? {
+  at = try text.split('\n')
+    .list()
+    .find_where(line => line.split('\r').list().count(piece => piece != "") > 1)
+  at + 1
+}
+
+test "however its lines end, a pack is read whole or refused, and no puzzle is overlooked" {
+  var rng = random.new(1), kinds = Set<Text>()
+  for seed in 0..300 {
+    (plain, chapters) = random_pack(seed)
+    var text = ""
+    for line in plain.lines() {
+      is_bare = rng.below(if line.starts_with("//") { 4 } else { 200 }) == 0
+      text.add(line + if is_bare { "\r" } else { ["\n", "\r\n", "\n\r", "\r\r\n"][rng.below(4)] })
+    }
+
+    parsed = parse(text) catch e {
+      expect e.line_number == first_joined_line(text)
+        and e.problem.message.contains("carriage return")
+      kinds.add("refused")
+      continue
+    }
+
+    expect first_joined_line(text) is none and contents_of(parsed) == contents_of(chapters)
+    kinds.add("read")
+  }
+
+  expect kinds.size == 2
+}
+
+fn contents_of(chapters: [Chapter]) -> List<List<(Text, Clues, Picture)>> {
+  chapters.map(
+    chapter => chapter.puzzles.map(puzzle => (puzzle.name, puzzle.clues, puzzle.artwork))
+  )
 }
 
 fn error_after(before: Str, after: Str) -> (Int, Problem)? {
