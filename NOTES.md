@@ -39,6 +39,7 @@
 - A picture whose size differs from its clues' has stale clues, and isn't a mistake in the format.
   So has one whose clue is too long for its line, unless a number is 2^63 or more.
 - A mistake in the format stops the run before any puzzle is checked, and only the first is reported.
+  But a line that isn't UTF-8, or has a carriage return inside it, comes ahead of any other mistake.
 - A pack with no puzzles is refused. A chapter with none is allowed, and names may repeat.
 - A puzzle that has one solution still fails if it takes more than one line at a time to find it.
 - A puzzle that stalls gets no level, and isn't also called too hard.

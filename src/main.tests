@@ -271,7 +271,7 @@ test "a name in a warning can't send commands either" with scenarios {
     medium_pack.replace("easy", "hard").replace("Knot", "Corner"),
     "puzzle: Corner\nrows: 1\ncolumns: 1\n#",
     good_pack,
-  ].join("\n").replace("ne", "\u{1b}\r\u{9b}")
+  ].join("\n").replace("ne", "\u{1b}\u{8}\u{9b}")
   with_tool(() => {
     output = run_command("", input: input).stdout.replace("\u{FFFD}", "_")
     expect output.contains("Out of order: Cor___r (medium) comes before Cor___r (easy)\n")

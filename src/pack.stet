@@ -24,6 +24,7 @@ pub data Error { line_number: Int, problem: Problem }
 
 pub table Problem  | message: Str {
   not_utf8         | "the line isn't UTF-8"
+  carriage_return  | "the line has a carriage return inside it"
   no_puzzles       | "the pack has no puzzles"
   expected_chapter | "expected `chapter: NAME`"
   expected_allows  | "expected `allows: easy`, `allows: medium` or `allows: hard`"
@@ -57,6 +58,12 @@ fn significant_lines(source: [u8]) -> List<SourceLine> {
     number += 1
     line = bytes.utf8() else fail Error { line_number: number, problem: :not_utf8 }
     text = line.trim_prefix(byte_order_mark).trim()
+
+    // Some editors end a line there, so what follows could be puzzles that would be overlooked.
+    if text.has('\r') {
+      fail Error { line_number: number, problem: :carriage_return }
+    }
+
     if not text.is_empty() and not text.starts_with("//") {
       lines.push(SourceLine { number, text })
     }
