@@ -1383,6 +1383,28 @@ test "a brief report still shows two solutions wherever it says that there are s
   })
 }
 
+test "a brief report of the example pack draws nothing" with scenarios {
+  expected = """
+    Chapter: First steps (allows easy)
+      ok    Heart (line 6): easy
+      FAIL  House (line 16): stale clues (as written: easy)
+      FAIL  Duck (line 27): needs medium reasoning
+
+    Chapter: Out and about (allows medium)
+      ok    Moon (line 40): medium
+      ok    Fish (line 51): easy
+      FAIL  Dog (line 60): needs a guess
+      warn  Out of order: Moon (medium) comes before Fish (easy)
+
+    6 puzzles: 3 passed, 3 failed, 1 warning
+
+    """
+  with_tool(() => {
+    expect run_command("--brief", input: example_pack)
+      == CommandResult { exit_code: 1, stdout: expected }
+  })
+}
+
 test "the help describes --brief, which takes no value" with scenarios {
   with_tool(() => {
     expect run_command("--help").stdout.contains("--brief      leave out explanations and drawings")
