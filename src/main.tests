@@ -1520,8 +1520,8 @@ test "a brief report says why there's no retouch" with scenarios {
   })
 }
 
-// Runs the tool with and without --brief, compares all that it does, and returns the brief report.
-fn checked_brief_report(options: Str, input: Str) -> Text {
+// Runs the tool with and without --brief, compares all that it does, and returns the full report.
+fn compare_with_brief(options: Str, input: Str) -> Text {
   scenarios.write_file("out.txt", "old")
   full = run_command(options, input: input)
   saved = scenarios.read_file("out.txt")
@@ -1530,10 +1530,11 @@ fn checked_brief_report(options: Str, input: Str) -> Text {
   brief = run_command("--brief {options}", input: input)
   expect brief == CommandResult { ..full, stdout: abridged(full.stdout) }
   expect scenarios.read_file("out.txt") == saved
-  brief.stdout
+  full.stdout
 }
 
-const kinds_of_brief_line: List<Text> = [
+// The full reports that are compared have to reach each of these.
+const kinds_to_abridge: List<Text> = [
   "): needs hard reasoning",
   "): needs a guess",
   "): multiple solutions",
@@ -1550,8 +1551,7 @@ const kinds_of_brief_line: List<Text> = [
   " 0 failed",
 ]
 
-test "--brief only leaves out lines, and the exit code and the saved pack are the same"
-    with scenarios {
+test "--brief keeps no drawing, and the exit code and the saved pack are the same" with scenarios {
   set_time_limit(120s)
   with_tool(() => {
     var reports = ""
@@ -1559,10 +1559,10 @@ test "--brief only leaves out lines, and the exit code and the saved pack are th
       (input, _) = random_pack(seed)
       guesses = if seed % 3 == 0 { "--guesses {seed % 4}" } else { "" }
       retouching = "--retouch {seed % 4} --tries {3.pow(1 + seed % 5)} --save out.txt"
-      reports.add(checked_brief_report(guesses, input))
-      reports.add(checked_brief_report("{guesses} {retouching}", input))
+      reports.add(compare_with_brief(guesses, input))
+      reports.add(compare_with_brief("{guesses} {retouching}", input))
     }
 
-    expect kinds_of_brief_line.filter(kind => not reports.contains(kind)) == []
+    expect kinds_to_abridge.filter(kind => not reports.contains(kind)) == []
   })
 }

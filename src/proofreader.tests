@@ -60,7 +60,7 @@ pub fn without_retouches(report: Str, suggestions: [(Puzzle, Suggestion)]) -> Te
 
 // Returns what --brief has to leave of a full report.
 pub fn abridged(report: Str) -> Text {
-  var kept = List<Text>(), is_in_solutions = false
+  var kept = List<Text>()
   lines = report.split('\n').list()
   for at, line in lines {
     // Wide solutions have a blank line between them, which doesn't end the chapter.
@@ -68,9 +68,9 @@ pub fn abridged(report: Str) -> Text {
     is_detail = next_or_same.starts_with(detail_indent)
     words = line.trim_start()
     is_retouch = ["Retouch: ", "fill row ", "clear row "].any(start => words.starts_with(start))
-    if words.starts_with("Both of these match") { is_in_solutions = true }
-    if is_retouch or not is_detail { is_in_solutions = false }
-    if is_retouch or is_in_solutions or not is_detail { kept.push(line) }
+    if is_retouch or not is_detail {
+      kept.push(line.replace("multiple solutions", "needs a guess"))
+    }
   }
 
   kept.join("\n")

@@ -53,9 +53,9 @@ pub fn puzzle_lines(puzzle: Puzzle, verdict: Verdict, is_brief: Bool) -> List<Te
     result.get(at + 2) is some(line) and line.bytes.ends_with(mismatch(clue).bytes)
   }
 
-  // A brief report has the same heading, and no more unless there are two solutions to show.
+  // A brief report has the heading, and no more.
   claim result[0] == puzzle_heading(puzzle, verdict)
-  claim if is_brief and verdict.play is not :stalled(_, :several(_, _)) { result.size == 1 }
+  claim if is_brief { result.size == 1 }
 
   heading = puzzle_heading(puzzle, verdict)
   if is_brief {
