@@ -1,12 +1,7 @@
 # Notes
 
 ## Open questions about the spec
-- **Should `--brief` leave out the two solutions of a puzzle that has several?** Its ticket leaves out
-  every drawing, but SPEC.md and rule 3 allow the words "multiple solutions" only when two are shown.
-  The ticket doesn't mention that rule, so those two are still drawn, which makes the report much
-  longer if many puzzles are ambiguous: 807 lines and not 103, for 100 random 20 by 20 puzzles of
-  which 32 were. For one line each, either the rule could ask only that two were found, or `--brief`
-  could head those puzzles "needs a guess".
+None.
 
 ## Rules that must always hold
 1. A cell is deduced only when every valid arrangement of its line agrees.

@@ -8,8 +8,8 @@ trap 'rm -r "$scratch"' EXIT
 cd "$scratch"
 PROGRAM="$top/tmp/main" RETOUCH_ALL=yes sh "$top/test/large.sh"
 
-# With --brief, the same pack is saved. All that's left under the headings is each retouch's words,
-# since no guesses are allowed, and so there are no two solutions to show.
+# With --brief, the same pack is saved. All that's left under the headings is each retouch's words.
+# No guesses are allowed, so no heading says that there are multiple solutions.
 code=0
 "$top/tmp/main" --brief --guesses 0 --retouch 2 --tries 100 --save briefly pack > brief || code=$?
 test "$code" = 1

@@ -18,7 +18,7 @@ import ./retouch { Limit, Suggestion }
 // solved without guessing, by the reasoning that their chapters allow.
 data Options {
   pack: cli.File?,
-  brief: Bool,             // leave out explanations and drawings, but still show multiple solutions
+  brief: Bool,             // leave out explanations and drawings
   guesses: Size = 10_000,  // give up on finding a stalled puzzle's solutions after N guesses
   retouch: Limit?,         // suggest the fewest cells to change in each failing puzzle, N at most
   tries: Limit = 5000,     // give up on a retouch before a size that has more than N sets of cells

@@ -958,7 +958,7 @@ test "a resized picture is retouched only if it just grew, and has no keep line"
 
     """
   with_tool(() => {
-    expect run_command("--brief --retouch 2 --guesses 0", input: input)
+    expect run_command("--brief --retouch 2", input: input)
       == CommandResult { exit_code: 1, stdout: expected }
   })
 }
@@ -1336,8 +1336,7 @@ test "a mistake in the format is reported in the same way with --brief" with sce
   })
 }
 
-test "a brief report still shows two solutions wherever it says that there are several"
-    with scenarios {
+test "a brief report says that a puzzle with several solutions needs a guess" with scenarios {
   input = """
     chapter: One
     allows: hard
@@ -1352,23 +1351,7 @@ test "a brief report still shows two solutions wherever it says that there are s
     ##
     #.
     """
-  shown = """
-    Chapter: One (allows hard)
-      FAIL  Slash (line 3): multiple solutions
-            Both of these match the clues (@ is filled in one and blank in the other):
-                 1         1
-              1  . @    1  @ .
-              2  @ .    2  . @
-      FAIL  Corner (line 8): stale clues (as written: multiple solutions)
-            Both of these match the clues (@ is filled in one and blank in the other):
-                 1         1
-              1  . @    1  @ .
-              2  @ .    2  . @
-
-    2 puzzles: 0 passed, 2 failed
-
-    """
-  not_shown = """
+  expected = """
     Chapter: One (allows hard)
       FAIL  Slash (line 3): needs a guess
       FAIL  Corner (line 8): stale clues (as written: needs a guess)
@@ -1377,9 +1360,9 @@ test "a brief report still shows two solutions wherever it says that there are s
 
     """
   with_tool(() => {
-    expect run_command("--brief", input: input) == CommandResult { exit_code: 1, stdout: shown }
+    expect run_command("--brief", input: input) == CommandResult { exit_code: 1, stdout: expected }
     expect run_command("--brief --guesses 0", input: input)
-      == CommandResult { exit_code: 1, stdout: not_shown }
+      == CommandResult { exit_code: 1, stdout: expected }
   })
 }
 
@@ -1407,7 +1390,8 @@ test "a brief report of the example pack draws nothing" with scenarios {
 
 test "the help describes --brief, which takes no value" with scenarios {
   with_tool(() => {
-    expect run_command("--help").stdout.contains("--brief      leave out explanations and drawings")
+    expect run_command("--help").stdout
+      .contains("--brief      leave out explanations and drawings\n")
     expect run_command("--brief=yes pack.txt") is CommandResult { exit_code: 2, stdout: "", .. }
   })
 }

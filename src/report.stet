@@ -42,11 +42,15 @@ spec fn shows_solutions(lines: [Text], solutions: Solutions) -> Bool {
 
 pub fn puzzle_lines(puzzle: Puzzle, verdict: Verdict, is_brief: Bool) -> List<Text> {
   // The heading gives the verdict that was reached, and its board and solutions are drawn below.
-  // A brief report leaves out the board.
+  // A brief report leaves them out.
   claim result.size > 0 and result[0].starts_with(if verdict.passes() { "  ok" } else { "  FAIL" })
-  claim result[0].bytes.ends_with(ending(outcome(verdict.play), verdict.stale))
+  claim result[0].bytes.ends_with(ending(outcome(verdict.play, is_brief), verdict.stale))
   claim is_brief or shows_play(result, verdict.play)
-  claim if verdict.play is :stalled(_, solutions) { shows_solutions(result, solutions) }
+
+  // In either kind of report, these words are only said when two solutions are shown.
+  claim if outcome(verdict.play, is_brief) == "multiple solutions" {
+    verdict.play is :stalled(_, solutions) and shows_solutions(result, solutions)
+  }
 
   // Each stale clue has a line of its own.
   claim is_brief or every at, clue in verdict.stale {
@@ -54,13 +58,11 @@ pub fn puzzle_lines(puzzle: Puzzle, verdict: Verdict, is_brief: Bool) -> List<Te
   }
 
   // A brief report has the heading, and no more.
-  claim result[0] == puzzle_heading(puzzle, verdict)
+  claim result[0] == puzzle_heading(puzzle, verdict, is_brief)
   claim if is_brief { result.size == 1 }
 
-  heading = puzzle_heading(puzzle, verdict)
-  if is_brief {
-    return stacked([heading], indented(8, brief_play_lines(verdict.play)))
-  }
+  heading = puzzle_heading(puzzle, verdict, is_brief)
+  if is_brief { return [heading] }
 
   stale = if verdict.stale.is_empty() { [] } else { stale_lines(verdict.stale, puzzle.artwork) }
   stacked([heading], indented(8, stacked(stale, play_lines(verdict.play, puzzle.clues))))
@@ -114,26 +116,29 @@ fn jump_text(jump: Jump) -> Text {
     + "{safe(jump.next.name)} ({jump.next.level.name})"
 }
 
-fn puzzle_heading(puzzle: Puzzle, verdict: Verdict) -> Text {
+fn puzzle_heading(puzzle: Puzzle, verdict: Verdict, is_brief: Bool) -> Text {
   mark = if verdict.passes() { "ok  " } else { "FAIL" }
-  "  {mark}  {safe(puzzle.name)} (line {puzzle.line_number}): {headline(verdict)}"
+  "  {mark}  {safe(puzzle.name)} (line {puzzle.line_number}): {headline(verdict, is_brief)}"
 }
 
-fn headline(verdict: Verdict) -> Text {
-  words = outcome(verdict.play)
+fn headline(verdict: Verdict, is_brief: Bool) -> Text {
+  words = outcome(verdict.play, is_brief)
   if verdict.stale.is_empty() { words } else { "stale clues (as written: {words})" }
 }
 
-fn outcome(play: Play) -> Text {
-  claim (result == "multiple solutions") == (play is :stalled(_, :several(_, _)))
-  claim (result == "needs a guess") == (play is :stalled(_, :one | :unknown))
+// A brief report shows no solutions, so it can't say that there are several.
+fn outcome(play: Play, is_brief: Bool) -> Text {
+  spec has_several = play is :stalled(_, :several(_, _))
+  claim (result == "multiple solutions") == (has_several and not is_brief)
+  claim (result == "needs a guess")
+    == (play is :stalled(_, :one | :unknown) or (has_several and is_brief))
   claim (result == "no solution") == (play is :stalled(_, :no_solution) | :impossible(_))
 
   match play {
     :fair(level) => "{level.name}"
     :too_hard(hard) => "needs {hard.needs.name} reasoning"
-    :stalled(_, :several(_, _)) => "multiple solutions"
-    :stalled(_, :one | :unknown) => "needs a guess"
+    :stalled(_, :several(_, _)) if not is_brief => "multiple solutions"
+    :stalled(_, :several(_, _) | :one | :unknown) => "needs a guess"
     :stalled(_, :no_solution) | :impossible(_) => "no solution"
   }
 }
@@ -147,14 +152,6 @@ fn play_lines(play: Play, written: Clues) -> List<Text> {
     :stalled(board, solutions) =>
       stacked(stuck_lines("Deduction stalls", board), solution_lines(solutions))
     :impossible(line) => ["The clues contradict each other: {line_name(line)} can't be completed."]
-  }
-}
-
-// Even a brief report may say that there are multiple solutions only if it shows two.
-fn brief_play_lines(play: Play) -> List<Text> {
-  match play {
-    :stalled(_, solutions) if solutions is :several(_, _) => solution_lines(solutions)
-    else => []
   }
 }
 
