@@ -2,30 +2,9 @@
 # Runs the built program on a pack that's larger than a studio's is likely to be.
 set -e
 
-# Prints a puzzle with a random picture, given a seed, a size and the percentage to fill.
-puzzle() {
-  awk -v seed="$1" -v size="$2" -v percent="$3" '
-    function clue(line,    runs, count, i, text) {
-      gsub(/\./, " ", line)
-      count = split(line, runs, " ")
-      for (i = 1; i <= count; i++) text = text " " length(runs[i])
-      return count ? text : " 0"
-    }
-    BEGIN {
-      for (y = 0; y < size; y++) for (x = 0; x < size; x++) {
-        seed = seed * 16807 % 2147483647
-        cell = seed % 100 < percent ? "#" : "."
-        row[y] = row[y] cell
-        column[x] = column[x] cell
-      }
-      for (i = 0; i < size; i++) {
-        rows = rows (i ? "," : "") clue(row[i])
-        columns = columns (i ? "," : "") clue(column[i])
-      }
-      print "puzzle: Random\nrows:" rows "\ncolumns:" columns
-      for (y = 0; y < size; y++) print row[y]
-    }'
-}
+. "$(dirname "$0")/pictures"
+
+puzzle() { random_picture "$@" | as_puzzle Random; }
 
 {
   printf 'chapter: Large\nallows: hard\n'
