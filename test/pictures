@@ -14,6 +14,29 @@ random_picture() {
   }'
 }
 
+# Prints a silhouette of eight overlapping discs, given a seed and a size.
+disc_picture() {
+  awk -v seed="$1" -v size="$2" '
+    function percent(low, high) {
+      seed = (seed + 1) * 48271 % 2147483647
+      return size * (low + (high - low) * seed / 2147483647) / 100
+    }
+    BEGIN {
+      for (i = 0; i < 8; i++) {
+        cx[i] = percent(20, 80); cy[i] = percent(20, 80); r[i] = percent(8, 25)
+      }
+      for (y = 0; y < size; y++) {
+        row = ""
+        for (x = 0; x < size; x++) {
+          cell = "."
+          for (i = 0; i < 8; i++) if ((x - cx[i]) ^ 2 + (y - cy[i]) ^ 2 <= r[i] ^ 2) cell = "#"
+          row = row cell
+        }
+        print row
+      }
+    }'
+}
+
 # Reads a picture, and prints a puzzle with the given name and with clues to match.
 as_puzzle() {
   awk -v name="$1" '
