@@ -41,15 +41,14 @@ pub fn Agenda.new(width: Size, height: Size, hardest: Level) -> Agenda {
   Agenda { easiest: :easy, hardest, height, untried: List.filled(height + width, some(Level.easy)) }
 }
 
+// Starts with nothing to try. A line that's revisited goes straight to this level.
+pub fn Agenda.empty(width: Size, height: Size, level: Level) -> Agenda {
+  Agenda { easiest: level, hardest: level, height, untried: List.filled(height + width, none) }
+}
+
 // Starts with just the lines through one cell, and goes straight to the strongest reasoning.
 pub fn Agenda.for_cell(width: Size, height: Size, x: Size, y: Size) -> Agenda {
-  var agenda = Agenda {
-    easiest: :hard,
-    hardest: :hard,
-    height,
-    untried: List.filled(height + width, none),
-  }
-
+  var agenda = Agenda.empty(width, height, :hard)
   agenda.revisit(:row(y))
   agenda.revisit(:column(x))
   agenda

@@ -3,6 +3,7 @@ part proofs/retouch
 
 import ./board as boards { Board }
 import ./clues { Clues, clues_for, is_solution }
+import ./dead_end { DeadEnd }
 import ./game
 import ./grid { Picture, Spot, is_in_reading_order }
 import ./keep { Area }
@@ -13,6 +14,7 @@ import ./remedy {
   would_do,
 }
 import ./solver
+import ./standstill { is_standstill }
 
 pub type Limit = Int where it >= 0
 
@@ -96,6 +98,8 @@ pub fn suggest(puzzle: Puzzle, allows: Level, max_cells: Limit, max_tries: Limit
   }
 
   permitted = permitted_cells(board, puzzle.kept)
+  prove permitted.size == count
+  dead_end = DeadEnd(board, clues_for(puzzle.artwork), allows)
   var sets = 1
   for size in 1..min(max_cells, permitted.size) + 1 {
     invariant every other: Retouch {
@@ -105,12 +109,10 @@ pub fn suggest(puzzle: Puzzle, allows: Level, max_cells: Limit, max_tries: Limit
     invariant sets == sets_of(permitted.size, size - 1)
     invariant every smaller in 1..size { sets_of(permitted.size, smaller) <= max_tries }
 
-    proof sets_grow(permitted.size, size)
-
     // A number of sets that's too large for an Int is over any limit.
-    sets = sets.mul_div(permitted.size - size + 1, size, :floor) else return :gave_up_before(size)
+    sets = count_sets(permitted.size, size, sets) else return :gave_up_before(size)
     if sets > max_tries { return :gave_up_before(size) }
-    if best_with(puzzle.artwork, allows, [], size, permitted, none) is some(best) {
+    if best_with(puzzle.artwork, allows, dead_end, [], size, permitted, none) is some(best) {
       return :found(best)
     }
   }
@@ -132,9 +134,24 @@ fn is_resize_unclear(puzzle: Puzzle) -> Bool {
   has_shrunk or (has_grown and not puzzle.kept.is_empty())
 }
 
+// Counts the sets of `size` cells among `count`, given the number of sets that are one cell
+// smaller. Returns none if that's too many for an Int.
+fn count_sets(count: Size, size: Size, smaller_sets: Int) -> Int? {
+  proved require 1 <= size <= count, smaller_sets == sets_of(count, size - 1)
+  claim if result is some(sets) {
+    sets == sets_of(count, size)
+  } else {
+    sets_of(count, size) > Int.max_value()
+  }
+
+  proof sets_grow(count, size)
+  smaller_sets.mul_div(count - size + 1, size, :floor)
+}
+
 // Solves a picture from its own clues. Returns how far that gets, and the hardest level that's
 // used.
 fn play(picture: Picture, allows: Level) -> (Board, Level) {
+  claim is_standstill(result.0, clues_for(picture), allows)
   claim boards.is_finished(result.0) == is_playable(picture, allows)
   claim if boards.is_finished(result.0) {
     every level: Level {
@@ -205,12 +222,13 @@ spec fn contends(retouch: Retouch, artwork: Picture, allows: Level, to_beat: Int
 fn best_with(
   artwork: Picture,
   allows: Level,
+  dead_end: DeadEnd,
   chosen: [Spot],
   more: Size,
   later: [Spot],
   to_beat: Int?,
 ) -> Retouch? {
-  proved require is_in_reading_order(chosen + later)
+  proved require is_in_reading_order(chosen + later), dead_end.level == allows
   claim if result is some(found) {
     extends(found.cells, chosen, more, later)
       and contends(found, artwork, allows, to_beat)
@@ -223,7 +241,7 @@ fn best_with(
     }
   }
 
-  if more == 0 { return try_cells(artwork, allows, chosen, to_beat) }
+  if more == 0 { return try_cells(artwork, allows, dead_end, chosen, to_beat) }
 
   var best: Retouch? = none, shortest = to_beat
   for at, spot in later {
@@ -245,8 +263,15 @@ fn best_with(
       }
     }
 
-    found =
-      best_with(artwork, allows, chosen + [spot], more - 1, later[at + 1..], shortest) else continue
+    found = best_with(
+      artwork,
+      allows,
+      dead_end,
+      chosen + [spot],
+      more - 1,
+      later[at + 1..],
+      shortest,
+    ) else continue
     shortest = outline(found.picture)
     best = found
   }
@@ -254,8 +279,14 @@ fn best_with(
   best
 }
 
-fn try_cells(artwork: Picture, allows: Level, cells: [Spot], to_beat: Int?) -> Retouch? {
-  proved require is_in_reading_order(cells)
+fn try_cells(
+  artwork: Picture,
+  allows: Level,
+  dead_end: DeadEnd,
+  cells: [Spot],
+  to_beat: Int?,
+) -> Retouch? {
+  proved require is_in_reading_order(cells), dead_end.level == allows
   claim if result is some(found) {
     found.cells == cells and contends(found, artwork, allows, to_beat) and found.has_true_level()
   }
@@ -268,6 +299,9 @@ fn try_cells(artwork: Picture, allows: Level, cells: [Spot], to_beat: Int?) -> R
 
   picture = changed(artwork, cells)
   if to_beat is some(length) and outline(picture) >= length { return none }
+
+  // Most sets end here, at a small part of the cost of a whole solve.
+  if dead_end.rules_out(clues_for(picture)) { return none }
 
   (board, level) = play(picture, allows)
   if boards.is_finished(board) { Retouch { cells, picture, level } } else { none }

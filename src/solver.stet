@@ -86,13 +86,12 @@ spec fn are_easiest_first(steps: [Step], board: Board, clues: Clues) -> Bool {
   }
 }
 
-// The agenda starts each line from the easiest level, and has all that could still mark a cell.
-spec fn is_thorough(agenda: Agenda, clues: Clues, board: Board) -> Bool {
-  agenda.easiest == :easy
-    and is_sized_for(board, clues)
+// At each of its levels, the agenda has all that could still mark a cell.
+pub spec fn is_thorough(agenda: Agenda, clues: Clues, board: Board) -> Bool {
+  is_sized_for(board, clues)
     and (every line: Line { agenda.has_line(line) == board.has_line(line) })
     and every line: Line, level: Level {
-      if board.has_line(line) and not level.is_harder_than(agenda.hardest) {
+      if board.has_line(line) and Int(agenda.easiest) <= Int(level) <= Int(agenda.hardest) {
         agenda.is_waiting(line, level) or is_line_exhausted(board, clues, line, level)
       }
     }
@@ -100,7 +99,8 @@ spec fn is_thorough(agenda: Agenda, clues: Clues, board: Board) -> Bool {
 
 // This holds throughout a solve. It doesn't in a search, whose board has guesses on it.
 spec fn is_orderly(agenda: Agenda, clues: Clues, board: Board, steps: [Step]) -> Bool {
-  is_thorough(agenda, clues, board)
+  agenda.easiest == :easy
+    and is_thorough(agenda, clues, board)
     and can_reach(board, clues, agenda.hardest)
     and are_easiest_first(steps, board, clues)
 }
@@ -132,7 +132,8 @@ pub fn work_through(
     can_reach(board, clues, agenda.hardest) and are_easiest_first(steps, board, clues)
   }
 
-  claim if was_orderly and result is none { is_standstill(board, clues, agenda.hardest) }
+  spec was_thorough = is_thorough(old agenda, clues, old board)
+  claim if was_thorough and result is none { is_standstill(board, clues, agenda.hardest) }
 
   while agenda.next() is some((line, level)) {
     invariant every picture: Picture {
@@ -145,6 +146,7 @@ pub fn work_through(
       }
     }
 
+    invariant if was_thorough { is_thorough(agenda, clues, board) }
     invariant if was_orderly { is_orderly(agenda, clues, board, steps) }
 
     // The agenda only offers a level once the easier ones have been tried in vain on every line.
