@@ -18,39 +18,38 @@ None.
 9. No smaller permitted retouch would do, and "none found" means that no permitted one of N cells or
    fewer would. A cell is permitted if it isn't kept, and the chapter's reasoning leaves it undecided
    from the picture's own clues.
-10. Saving changes nothing but what the report suggested, and a save that fails leaves the old file
-    whole.
-11. The same puzzles pass and fail with `--brief` as without it, with the same warnings, totals and
-    exit code.
-12. `--save` writes the same pack with `--brief` as without it.
-13. Saving never overwrites a change that was made to FILE while the pack was being checked.
-14. A retouch that's refused changes nothing in the saved pack.
+10. Saving changes nothing but what the report suggested, so a refused retouch changes nothing. It
+    never overwrites a change that was made to FILE while the pack was being checked, and a save
+    that fails leaves the old file whole.
+11. The same puzzles pass and fail with `--brief` as without it, with the same warnings, totals, exit
+    code and saved pack.
 
 ## Other rules
-- Chapters are compared for order by what they allow, and not by the puzzles that are in them.
-- A search for solutions that gives up is headed "needs a guess".
-- A puzzle with stale clues is still solved, from the clues as they're written, since those are what
-  a player would get.
+
+### Reading a pack
+- A mistake in the format stops the run before any puzzle is checked, and only the first is reported.
+  But a line that isn't UTF-8, or has a carriage return inside it, comes ahead of any other mistake,
+  and a mistake in a picture comes ahead of a `keep:` item that may be past its edge.
+- A pack with no puzzles is refused. A chapter with none is allowed, and names may repeat.
 - A picture whose size differs from its clues' has stale clues, and isn't a mistake in the format.
   So has one whose clue is too long for its line, unless a number is 2^63 or more.
-- A mistake in the format stops the run before any puzzle is checked, and only the first is reported.
-  But a line that isn't UTF-8, or has a carriage return inside it, comes ahead of any other mistake.
-- A pack with no puzzles is refused. A chapter with none is allowed, and names may repeat.
-- A puzzle that has one solution still fails if it takes more than one line at a time to find it.
-- A puzzle that stalls gets no level, and isn't also called too hard.
-- Only puzzles that pass are compared for order, each with the next one in its chapter that passes.
-  A chapter may start with an easier puzzle than the last one ended with.
-- If the report's reader goes away, as with `| head`, the run ends quietly with 141.
-- Rows and columns are numbered from 1, from the top left.
-- Control characters in a name are shown as U+FFFD.
 - A `keep:` line with nothing after it has one empty item, so it's a mistake. A range has no spaces
   in it, and may be as short as `3-3`.
-- A picture with a mistake in it has no size, so that mistake is reported ahead of a `keep:` item
-  that may be past its edge.
+
+### The report
+- A puzzle with stale clues is still solved, from the clues as they're written, since those are what
+  a player would get.
+- A puzzle that stalls gets no level, and isn't also called too hard. It's headed "needs a guess" if
+  it has just one solution, or if the search for solutions gives up.
+- Chapters are compared for order by what they allow. Only puzzles that pass are compared, each with
+  the next one in its chapter that passes, so a chapter may start with an easier puzzle than the
+  last one ended with.
+- Control characters in a name are shown as U+FFFD.
+
+### Retouching and saving
 - A size that's larger than the number of permitted cells has no sets, so it's never given up on.
-- A resized picture's retouch is refused whatever `--retouch` and `--tries` are, even if only its clues
-  would have to change.
+- A resized picture that isn't tried is refused whatever `--retouch` and `--tries` are, even if only
+  its clues would have to change.
 - `--save` writes FILE even if no retouch was found.
-- If the report can't be written, even after `| head`, `--save` saves nothing.
-- A FILE that's there but can't be read isn't saved over, since a change to it couldn't be noticed.
-- A FILE that's changed and then put back, byte for byte, counts as unchanged.
+- FILE is compared by its bytes, so one that's changed and then put back counts as unchanged, and one
+  that's there but can't be read isn't saved over.
