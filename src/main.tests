@@ -3,32 +3,13 @@ import file_details
 import sim
 import tasks
 import server/scenarios { CommandResult, HostProcess, run_command, start_command }
+import ./end_to_end/packs {
+  chapter, corner, dog, dot, duck, example_pack, fish, good_pack, heart, house, keeping, knot,
+  medium_pack, moon, named, slash,
+}
 import ./proofreader { abridged, proofread, without_retouches }
 import ./retoucher
 import ./samples { model_clues, random_pack }
-
-const good_pack = """
-  chapter: One
-  allows: easy
-  puzzle: Corner
-  rows: 2, 1
-  columns: 2, 1
-  ##
-  #.
-  """
-
-const medium_pack = """
-  chapter: One
-  allows: easy
-  puzzle: Knot
-  rows: 2 1, 1 1, 1 1, 1 1, 1 2
-  columns: 2 1, 1 1 1, 1, 1 2, 1 1
-  ##.#.
-  #.#..
-  .#..#
-  #..#.
-  .#.##
-  """
 
 fn with_tool(scene: fn()) {
   scenarios.run(main, autostart: false, files: [("pack.txt", good_pack)], scene)
@@ -206,11 +187,7 @@ test "a new cell that only its row's clue counts leaves no solution" with scenar
 }
 
 test "puzzles and chapters that are out of order get warnings, and still pass" with scenarios {
-  input = [
-    medium_pack.replace("easy", "hard"),
-    "puzzle: Dot\nrows: 1\ncolumns: 1\n#",
-    good_pack.replace("One", "Two"),
-  ].join("\n")
+  input = chapter("One", :hard, [knot, dot]) + chapter("Two", :easy, [corner])
   expected = """
     Chapter: One (allows hard)
       ok    Knot (line 3): medium
@@ -240,19 +217,7 @@ test "a pack that can't be checked exits with 2" with scenarios {
 }
 
 test "keeping a cell that's outside the picture is a mistake" with scenarios {
-  input = """
-    chapter: Pets
-    allows: easy
-    puzzle: Heart
-    rows: 1 1, 5, 5, 3, 1
-    columns: 2, 4, 4, 4, 2
-    keep: 1 1, 5-6 2
-    .#.#.
-    #####
-    #####
-    .###.
-    ..#..
-    """
+  input = chapter("Pets", :easy, [keeping("1 1, 5-6 2", heart)])
   stderr = "faircheck: line 6: an item to keep is outside the picture\n"
   with_tool(() => {
     expect run_command("", input: input) == CommandResult { exit_code: 2, stderr }
@@ -267,11 +232,9 @@ test "a name can't send commands to the terminal" with scenarios {
 }
 
 test "a name in a warning can't send commands either" with scenarios {
-  input = [
-    medium_pack.replace("easy", "hard").replace("Knot", "Corner"),
-    "puzzle: Corner\nrows: 1\ncolumns: 1\n#",
-    good_pack,
-  ].join("\n").replace("ne", "\u{1b}\u{8}\u{9b}")
+  input = (
+    chapter("One", :hard, [named("Corner", knot), named("Corner", dot)]) + good_pack
+  ).replace("ne", "\u{1b}\u{8}\u{9b}")
   with_tool(() => {
     output = run_command("", input: input).stdout.replace("\u{FFFD}", "_")
     expect output.contains("Out of order: Cor___r (medium) comes before Cor___r (easy)\n")
@@ -352,7 +315,6 @@ test "a report is still true when there are few guesses" (seed: u16) with scenar
   with_tool(() => { _ = checked_report(seed, seed % 4) })
 }
 
-const example_pack: [u8] = embed "../examples/pack.txt"
 const example_report: [u8] = embed "../examples/report.txt"
 
 test "the example pack gives the example report" with scenarios {
@@ -373,11 +335,7 @@ test "a pack whose lines end in bare carriage returns can't hide in a comment" w
 }
 
 test "a puzzle whose lines end in bare carriage returns can't hide in a name" with scenarios {
-  input = "chapter: Town\nallows: easy\n"
-    + "puzzle: House\rrows: 1, 3, 5, 7, 1 1, 1 1 1, 5\rcolumns: 1, 5, 3 1, 4 2, 3 1, 5, 1\r"
-    + "...#...\r..####.\r.#####.\r#######\r.#...#.\r.#.#.#.\r.#####.\r"
-    + "puzzle: Heart\nrows: 1 1, 5, 5, 3, 1\ncolumns: 2, 4, 4, 4, 2\n"
-    + ".#.#.\n#####\n#####\n.###.\n..#..\n"
+  input = chapter("Town", :easy, [house.replace("\n", "\r") + "\r" + heart])
   stderr = "faircheck: line 3: the line has a carriage return inside it\n"
   with_tool(() => {
     expect run_command("", input: input) == CommandResult { exit_code: 2, stderr }
@@ -385,9 +343,9 @@ test "a puzzle whose lines end in bare carriage returns can't hide in a name" wi
 }
 
 test "carriage returns in the space at either end of a line are ignored, and saved" with scenarios {
-  input = "// From another editor\r\nchapter: Town\r\r\nallows: easy\n\rpuzzle: Heart \r\n"
-    + "rows: 1 1, 5, 5, 3, 1 \r\ncolumns: 2, 4, 4, 4, 2 \r\n"
-    + ".#.#. \r\n##### \r\n##### \r\n.###. \r\n..#.. \r"
+  input = "// From another editor\r\nchapter: Town\r\r\nallows: easy\n\r"
+    + heart.replace("\n", " \r\n")
+    + " \r"
   expected = """
     Chapter: Town (allows easy)
       ok    Heart (line 4): easy
@@ -406,28 +364,7 @@ test "carriage returns in the space at either end of a line are ignored, and sav
 }
 
 test "only a puzzle that fails gets a retouch" with scenarios {
-  input = """
-    chapter: Pets
-    allows: medium
-    puzzle: Heart
-    rows: 1 1, 5, 5, 3, 1
-    columns: 2, 4, 4, 4, 2
-    .#.#.
-    #####
-    #####
-    .###.
-    ..#..
-    puzzle: Dog
-    rows: 1, 1 4, 6, 5, 1 1, 1 1
-    columns: 1, 4, 2, 2, 2, 5, 3, 1, 1
-    ......#..
-    #....####
-    .######..
-    .#####...
-    .#...#...
-    .#...#...
-
-    """
+  input = chapter("Pets", :medium, [heart, dog])
   expected = """
     Chapter: Pets (allows medium)
       ok    Heart (line 3): easy
@@ -472,37 +409,11 @@ test "only a puzzle that fails gets a retouch" with scenarios {
 
 test "a retouch leaves kept cells alone, and may change one that harder reasoning decides"
     with scenarios {
-  input = """
-    chapter: Pets
-    allows: easy
-    puzzle: Dog
-    rows: 1, 1 4, 6, 5, 1 1, 1 1
-    columns: 1, 4, 2, 2, 2, 5, 3, 1, 1
-    keep: 2 1, 4-6 1-2
-    ......#..
-    #....####
-    .######..
-    .#####...
-    .#...#...
-    .#...#...
-    puzzle: Duck
-    rows: 2, 3, 2 1, 7, 6, 4
-    columns: 1, 5, 6, 3, 3, 3, 2, 2
-    keep: 1-3 1-3, 2 1
-    .##.....
-    ###.....
-    .##....#
-    .#######
-    .######.
-    ..####..
-    puzzle: Slash
-    rows: 1, 1
-    columns: 1, 1
-    keep: 1-2 1-2
-    #.
-    .#
-
-    """
+  input = chapter("Pets", :easy, [
+    keeping("2 1, 4-6 1-2", dog),
+    keeping("1-3 1-3, 2 1", duck),
+    keeping("1-2 1-2", slash),
+  ])
   expected = """
     Chapter: Pets (allows easy)
       FAIL  Dog (line 3): multiple solutions
@@ -578,20 +489,20 @@ test "a retouch leaves kept cells alone, and may change one that harder reasonin
   })
 }
 
-test "no retouch is found if it would take too many cells" with scenarios {
-  input = """
-    chapter: Ruins
-    allows: hard
-    puzzle: Rubble
-    rows: 1 2, 1 1, 1, 1 2, 1 1 1
-    columns: 1 1, 1 1, 0, 3, 1 1, 2 1
-    .#..##
-    #....#
-    ...#..
-    #..##.
-    .#.#.#
+// It stalls with 8 cells undecided, and its smallest retouch changes 2 of them.
+const rubble = """
+  puzzle: Rubble
+  rows: 1 2, 1 1, 1, 1 2, 1 1 1
+  columns: 1 1, 1 1, 0, 3, 1 1, 2 1
+  .#..##
+  #....#
+  ...#..
+  #..##.
+  .#.#.#
+  """
 
-    """
+test "no retouch is found if it would take too many cells" with scenarios {
+  input = chapter("Ruins", :hard, [rubble])
   expected = """
     Chapter: Ruins (allows hard)
       FAIL  Rubble (line 3): multiple solutions
@@ -622,26 +533,8 @@ test "no retouch is found if it would take too many cells" with scenarios {
 }
 
 test "a retouch gives up before a size that has too many sets" with scenarios {
-  input = """
-    chapter: Ruins
-    allows: hard
-    puzzle: Rubble
-    rows: 1 2, 1 1, 1, 1 2, 1 1 1
-    columns: 1 1, 1 1, 0, 3, 1 1, 2 1
-    .#..##
-    #....#
-    ...#..
-    #..##.
-    .#.#.#
-    puzzle: Stairs
-    rows: 1, 1, 1, 1
-    columns: 1, 1, 1, 1
-    #...
-    .#..
-    ..#.
-    ...#
-
-    """
+  stairs = "puzzle: Stairs\nrows: 1, 1, 1, 1\ncolumns: 1, 1, 1, 1\n#...\n.#..\n..#.\n...#"
+  input = chapter("Ruins", :hard, [rubble, stairs])
   expected = """
     Chapter: Ruins (allows hard)
       FAIL  Rubble (line 3): multiple solutions
@@ -715,40 +608,18 @@ test "--tries does nothing by itself" with scenarios {
   })
 }
 
-const town_pack = """
-  // Spring pack
-  chapter: Town
-  allows: easy
-  puzzle: Heart
-  rows: 1 1,5,  5, 3, 1
-  columns: 2, 4, 4, 4, 2
-  .#.#.
-  #####
-  #####
-  .###.
-  ..#..
+// Its picture has outgrown its clues, and needs one cell cleared.
+const kite = "puzzle: Kite\nrows: 2, 2\ncolumns: 2, 2\n##..\n##..\n..#.\n...#"
 
-  // The chimney is new.
-  puzzle: House
-  rows: 1, 3, 5, 7, 1 1, 1 1 1, 5
-  columns: 1, 5, 3 1, 4 2, 3 1, 5, 1
-  ...#...
-  ..####.
-  .#####.
-  #######
-  .#...#.
-  .#.#.#.
-  .#####.
-
-  puzzle: Kite
-  rows: 2, 2
-  columns: 2, 2
-  ##..
-  ##..
-  ..#.
-  ...#
-
-  """
+// Heart passes, so the odd spacing of its clues has to be saved as it is.
+const town_pack = "// Spring pack\n" + chapter("Town", :easy, [
+  heart.replace("rows: 1 1, 5, 5", "rows: 1 1,5,  5"),
+  "",
+  "// The chimney is new.",
+  house,
+  "",
+  kite,
+])
 
 fn mended_town_pack() -> Text {
   town_pack
@@ -832,27 +703,8 @@ test "a puzzle with no retouch is saved as it was, even if its clues are stale" 
 
 test "a picture that was cut short isn't retouched, and keeps its clues when the pack is saved"
     with scenarios {
-  input = """
-    chapter: Town
-    allows: easy
-    puzzle: House
-    rows: 1, 3, 5, 7, 1 1, 1 1 1, 5
-    columns: 1, 5, 3 1, 4 2, 3 1, 5, 1
-    ...#...
-    ..####.
-    .#####.
-    #######
-    .#...#.
-    .#.#.#.
-    .#####.
-    puzzle: Heart
-    rows: 1 1, 5, 5, 3, 1
-    columns: 2, 4, 4, 4, 2
-    .#.#.
-    #####
-    #####
-
-    """
+  cut_short = heart.trim_suffix("\n.###.\n..#..")
+  input = chapter("Town", :easy, [house, cut_short])
   brief = """
     Chapter: Town (allows easy)
       FAIL  House (line 3): stale clues (as written: easy)
@@ -894,52 +746,14 @@ test "a picture that was cut short isn't retouched, and keeps its clues when the
 }
 
 test "a resized picture is retouched only if it just grew, and has no keep line" with scenarios {
-  input = """
-    chapter: Pets
-    allows: medium
-    puzzle: Taller, kept
-    rows: 1, 1 4, 6, 5, 1 1, 1 1
-    columns: 1, 4, 2, 2, 2, 5, 3, 1, 1
-    keep: 2 1
-    .........
-    ......#..
-    #....####
-    .######..
-    .#####...
-    .#...#...
-    .#...#...
-    puzzle: Taller
-    rows: 1, 1 4, 6, 5, 1 1, 1 1
-    columns: 1, 4, 2, 2, 2, 5, 3, 1, 1
-    .........
-    ......#..
-    #....####
-    .######..
-    .#####...
-    .#...#...
-    .#...#...
-    puzzle: Taller and narrower
-    rows: 1, 1 4, 6, 5, 1 1, 1 1
-    columns: 1, 4, 2, 2, 2, 5, 3, 1, 1
-    ........
-    ......#.
-    #....###
-    .######.
-    .#####..
-    .#...#..
-    .#...#..
-    puzzle: Same size, kept
-    rows: 1, 1 4, 6, 5, 1 1, 1 1
-    columns: 1, 4, 2, 2, 2, 5, 3, 1, 1
-    keep: 2 1
-    ......#..
-    #....####
-    .######..
-    .#####...
-    .#...#...
-    .#...#...
-
-    """
+  taller = dog.replace("......#..", ".........\n......#..")
+  narrower = taller.lines().map(line => if line.has(':') { line } else { line[..8] }).join("\n")
+  input = chapter("Pets", :medium, [
+    named("Taller, kept", keeping("2 1", taller)),
+    named("Taller", taller),
+    named("Taller and narrower", narrower),
+    named("Same size, kept", keeping("2 1", dog)),
+  ])
   expected = """
     Chapter: Pets (allows medium)
       FAIL  Taller, kept (line 3): stale clues (as written: needs a guess)
@@ -986,19 +800,7 @@ test "whichever way a picture is resized, it's either refused and saved as it wa
 }
 
 test "--save is refused without --retouch" with scenarios {
-  input = """
-    chapter: Pets
-    allows: easy
-    puzzle: Heart
-    rows: 1 1, 5, 5, 3, 1
-    columns: 2, 4, 4, 4, 2
-    .#.#.
-    #####
-    #####
-    .###.
-    ..#..
-
-    """
+  input = chapter("Pets", :easy, [heart])
   with_tool(() => {
     outcome = run_command("--save out.txt", input: input)
     expect outcome.exit_code == 2 and outcome.stdout == ""
@@ -1031,7 +833,7 @@ test "a pack that's saved over itself is never left partly written" with scenari
   })
 }
 
-const added_puzzle = "puzzle: Dot\nrows: 1\ncolumns: 1\n#\n"
+const added_puzzle = dot + "\n"
 
 fn outcome_of(process: HostProcess) -> CommandResult {
   exit_code = process.wait_for_exit(1m) else panic("the run ends")
@@ -1171,45 +973,16 @@ test "a generated pack is retouched and saved as the model says, with the same v
 }
 
 test "a brief report gives each puzzle just its heading" with scenarios {
-  input = """
-    // A small pack with one of each common fault.
-
-    chapter: First steps
-    allows: easy
-
-    puzzle: Heart
-    rows: 1 1, 5, 5, 3, 1
-    columns: 2, 4, 4, 4, 2
-    .#.#.
-    #####
-    #####
-    .###.
-    ..#..
-
-    // The chimney was added after the clues were written.
-    puzzle: House
-    rows: 1, 3, 5, 7, 1 1, 1 1 1, 5
-    columns: 1, 5, 3 1, 4 2, 3 1, 5, 1
-    ...#...
-    ..####.
-    .#####.
-    #######
-    .#...#.
-    .#.#.#.
-    .#####.
-
-    puzzle: Duck
-    rows: 2, 3, 2 1, 7, 6, 4
-    columns: 1, 5, 6, 3, 3, 3, 2, 2
-    .##.....
-    ###.....
-    .##....#
-    .#######
-    .######.
-    ..####..
-
-
-    """
+  input = "// A small pack with one of each common fault.\n\n" + chapter("First steps", :easy, [
+    "",
+    heart,
+    "",
+    "// The chimney was added after the clues were written.",
+    house,
+    "",
+    duck,
+    "",
+  ])
   expected = """
     Chapter: First steps (allows easy)
       ok    Heart (line 6): easy
@@ -1226,41 +999,9 @@ test "a brief report gives each puzzle just its heading" with scenarios {
 }
 
 test "a brief report keeps its chapters and warnings" with scenarios {
-  input = """
-    chapter: Night
-    allows: medium
-    puzzle: Moon
-    rows: 3, 3, 3, 3, 4 1, 5, 3
-    columns: 3, 5, 7, 2 3, 1 2, 1, 1
-    ..###..
-    .###...
-    ###....
-    ###....
-    ####..#
-    .#####.
-    ..###..
-    puzzle: Fish
-    rows: 4 1, 6 2, 2 6, 6 2, 4 1
-    columns: 1, 3, 2 2, 5, 5, 5, 3, 1, 3, 2 2
-    ..####...#
-    .######.##
-    ##.######.
-    .######.##
-    ..####...#
-    chapter: Later
-    allows: hard
-    chapter: Day
-    allows: easy
-    puzzle: Heart
-    rows: 1 1, 5, 5, 3, 1
-    columns: 2, 4, 4, 4, 2
-    .#.#.
-    #####
-    #####
-    .###.
-    ..#..
-
-    """
+  input = chapter("Night", :medium, [moon, fish])
+    + chapter("Later", :hard, [])
+    + chapter("Day", :easy, [heart])
   expected = """
     Chapter: Night (allows medium)
       ok    Moon (line 3): medium
@@ -1282,26 +1023,8 @@ test "a brief report keeps its chapters and warnings" with scenarios {
 }
 
 test "a brief report doesn't explain a guess or a contradiction" with scenarios {
-  input = """
-    chapter: Odd ones
-    allows: hard
-    puzzle: Steps
-    rows: 2, 1 1, 1 1, 1
-    columns: 1, 2, 1 1, 1 1
-    .##.
-    .#.#
-    #.#.
-    ...#
-    puzzle: Heart
-    rows: 1 1, 5, 5, 3, 2
-    columns: 2, 4, 4, 4, 2
-    .#.#.
-    #####
-    #####
-    .###.
-    ..#..
-
-    """
+  steps = "puzzle: Steps\nrows: 2, 1 1, 1 1, 1\ncolumns: 1, 2, 1 1, 1 1\n.##.\n.#.#\n#.#.\n...#"
+  input = chapter("Odd ones", :hard, [steps, heart.replace("5, 3, 1", "5, 3, 2")])
   expected = """
     Chapter: Odd ones (allows hard)
       FAIL  Steps (line 3): needs a guess
@@ -1316,19 +1039,7 @@ test "a brief report doesn't explain a guess or a contradiction" with scenarios 
 }
 
 test "a mistake in the format is reported in the same way with --brief" with scenarios {
-  input = """
-    chapter: Pets
-    allows: simple
-    puzzle: Heart
-    rows: 1 1, 5, 5, 3, 1
-    columns: 2, 4, 4, 4, 2
-    .#.#.
-    #####
-    #####
-    .###.
-    ..#..
-
-    """
+  input = chapter("Pets", :easy, [heart]).replace("allows: easy", "allows: simple")
   with_tool(() => {
     outcome = run_command("--brief", input: input)
     expect outcome.exit_code == 2 and outcome.stdout == "" and outcome.stderr.contains("line 2")
@@ -1337,20 +1048,7 @@ test "a mistake in the format is reported in the same way with --brief" with sce
 }
 
 test "a brief report says that a puzzle with several solutions needs a guess" with scenarios {
-  input = """
-    chapter: One
-    allows: hard
-    puzzle: Slash
-    rows: 1, 1
-    columns: 1, 1
-    #.
-    .#
-    puzzle: Corner
-    rows: 1, 1
-    columns: 1, 1
-    ##
-    #.
-    """
+  input = chapter("One", :hard, [slash, corner.replace("2, 1", "1, 1")])
   expected = """
     Chapter: One (allows hard)
       FAIL  Slash (line 3): needs a guess
@@ -1397,40 +1095,7 @@ test "the help describes --brief, which takes no value" with scenarios {
 }
 
 test "a brief retouch lists its cells, and is saved" with scenarios {
-  input = """
-    // Spring pack
-    chapter: Town
-    allows: easy
-    puzzle: Heart
-    rows: 1 1, 5, 5, 3, 1
-    columns: 2, 4, 4, 4, 2
-    .#.#.
-    #####
-    #####
-    .###.
-    ..#..
-    puzzle: House
-    rows: 1, 3, 5, 7, 1 1, 1 1 1, 5
-    columns: 1, 5, 3 1, 4 2, 3 1, 5, 1
-    ...#...
-    ..####.
-    .#####.
-    #######
-    .#...#.
-    .#.#.#.
-    .#####.
-    puzzle: Duck
-    rows: 2, 3, 2 1, 7, 6, 4
-    columns: 1, 5, 6, 3, 3, 3, 2, 2
-    keep: 2 1
-    .##.....
-    ###.....
-    .##....#
-    .#######
-    .######.
-    ..####..
-
-    """
+  input = "// Spring pack\n" + chapter("Town", :easy, [heart, house, keeping("2 1", duck)])
   expected = """
     Chapter: Town (allows easy)
       ok    Heart (line 4): easy
@@ -1463,30 +1128,7 @@ test "a brief retouch lists its cells, and is saved" with scenarios {
 }
 
 test "a brief report says why there's no retouch" with scenarios {
-  input = """
-    chapter: Pond
-    allows: easy
-    puzzle: Duck
-    rows: 2, 3, 2 1, 7, 6, 4
-    columns: 1, 5, 6, 3, 3, 3, 2, 2
-    .##.....
-    ###.....
-    .##....#
-    .#######
-    .######.
-    ..####..
-    puzzle: Drake
-    rows: 2, 3, 2 1, 7, 6, 4
-    columns: 1, 5, 6, 3, 3, 3, 2, 2
-    keep: 1-6 1-8
-    .##.....
-    ###.....
-    .##....#
-    .#######
-    .######.
-    ..####..
-
-    """
+  input = chapter("Pond", :easy, [duck, named("Drake", keeping("1-6 1-8", duck))])
   expected = """
     Chapter: Pond (allows easy)
       FAIL  Duck (line 3): needs medium reasoning
