@@ -4,14 +4,15 @@ import sim
 import tasks
 import server/scenarios { CommandResult, HostProcess, run_command, start_command }
 import ./end_to_end/packs {
-  chapter, corner, dog, dot, duck, example_pack, fish, good_pack, heart, house, keeping, knot,
+  chapter, corner, dog, dot, duck, example_pack, fish, good_pack, heart, house, keeping,
   medium_pack, moon, named, slash,
 }
-import ./proofreader { abridged, proofread, without_retouches }
+import ./proofreader { abridged, without_retouches }
 import ./retoucher
 import ./samples { model_clues, random_pack }
 
-fn with_tool(scene: fn()) {
+// Runs the scene on a machine that has the tool, and a good pack in pack.txt.
+pub fn with_tool(scene: fn()) {
   scenarios.run(main, autostart: false, files: [("pack.txt", good_pack)], scene)
 }
 
@@ -26,183 +27,6 @@ test "a good pack passes, from a file or standard input" with scenarios {
   with_tool(() => {
     expect run_command("pack.txt") == CommandResult { stdout: expected }
     expect run_command("", input: good_pack) == CommandResult { stdout: expected }
-  })
-}
-
-test "stale clues fail, and the right ones are given" with scenarios {
-  expected = """
-    Chapter: One (allows easy)
-      FAIL  Corner (line 3): stale clues (as written: easy)
-            These clues don't match the picture:
-              row 2 says 1, but the picture has 0
-              row 3 has no clue, but the picture has 1
-              column 1 says 2, but the picture has 1 1
-            To match it, write:
-              rows: 2, 0, 1
-              columns: 1 1, 1
-
-    1 puzzle: 0 passed, 1 failed
-
-    """
-  with_tool(() => {
-    expect run_command("", input: good_pack.replace("#.", "..\n#."))
-      == CommandResult { exit_code: 1, stdout: expected }
-  })
-}
-
-test "a puzzle that's too hard shows where the player stops, and the way on" with scenarios {
-  expected = """
-    Chapter: One (allows easy)
-      FAIL  Knot (line 3): needs medium reasoning
-            The reasoning that this chapter allows stops with 9 cells undecided (?):
-                 1       5
-              1  ? # ? ? ?
-              2  # . ? ? .
-              3  . # . . #
-              4  # . . # .
-              5  ? # ? # ?
-            The next step is medium, in row 5 (clue 1 2):
-              from  ? # ? # ?
-              to    . # . # #
-
-    1 puzzle: 0 passed, 1 failed
-
-    """
-  with_tool(() => {
-    expect run_command("", input: medium_pack) == CommandResult { exit_code: 1, stdout: expected }
-    expect run_command("", input: medium_pack.replace("easy", "medium")).exit_code == 0
-  })
-}
-
-test "clues that contradict each other name the line where that shows" with scenarios {
-  expected = """
-    Chapter: One (allows easy)
-      FAIL  Corner (line 3): stale clues (as written: no solution)
-            These clues don't match the picture:
-              row 2 says 2, but the picture has 1
-            To match it, write:
-              rows: 2, 1
-              columns: 2, 1
-            The clues contradict each other: column 2 can't be completed.
-
-    1 puzzle: 0 passed, 1 failed
-
-    """
-  with_tool(() => {
-    expect run_command("", input: good_pack.replace("rows: 2, 1", "rows: 2, 2"))
-      == CommandResult { exit_code: 1, stdout: expected }
-  })
-}
-
-test "a stalled puzzle has multiple solutions only when two are shown" with scenarios {
-  input = """
-    chapter: One
-    allows: hard
-    puzzle: Slope
-    rows: 3, 0, 1, 1
-    columns: 1 1, 1 1, 1
-    ###
-    ...
-    #..
-    .#.
-    """
-  shown = """
-    Chapter: One (allows hard)
-      FAIL  Slope (line 3): multiple solutions
-            Deduction stalls with 4 cells undecided (?):
-                 1
-              1  # # #
-              2  . . .
-              3  ? ? .
-              4  ? ? .
-            Both of these match the clues (@ is filled in one and blank in the other):
-                 1           1
-              1  # # #    1  # # #
-              2  . . .    2  . . .
-              3  . @ .    3  @ . .
-              4  @ . .    4  . @ .
-
-    1 puzzle: 0 passed, 1 failed
-
-    """
-  not_shown = """
-    Chapter: One (allows hard)
-      FAIL  Slope (line 3): needs a guess
-            Deduction stalls with 4 cells undecided (?):
-                 1
-              1  # # #
-              2  . . .
-              3  ? ? .
-              4  ? ? .
-            The search gave up, so the number of solutions isn't known. Try a higher --guesses.
-
-    1 puzzle: 0 passed, 1 failed
-
-    """
-  with_tool(() => {
-    expect run_command("", input: input) == CommandResult { exit_code: 1, stdout: shown }
-    expect run_command("--guesses 0", input: input)
-      == CommandResult { exit_code: 1, stdout: not_shown }
-  })
-}
-
-test "a stalled puzzle may have just one solution, or none" with scenarios {
-  heading = "chapter: A\nallows: hard\npuzzle: B\n"
-  one = heading + "rows: 2, 1, 1, 2\ncolumns: 2, 1 1, 1 1\n.##\n#..\n#..\n.##"
-  no_solution = heading + "rows: 1, 1, 1\ncolumns: 1, 1\n#.\n.#\n.."
-  with_tool(() => {
-    first = run_command("", input: one)
-    expect first.exit_code == 1 and first.stdout.contains("(line 3): needs a guess\n")
-    expect first.stdout.contains("There's only one solution")
-
-    second = run_command("", input: no_solution)
-    expect second.exit_code == 1 and second.stdout.contains("(as written: no solution)\n")
-    expect second.stdout.contains("Every way to fill in the rest breaks a clue.")
-  })
-}
-
-test "a new cell that only its row's clue counts leaves no solution" with scenarios {
-  input = """
-    chapter: One
-    allows: hard
-    puzzle: Slope
-    rows: 2, 1, 1, 1, 1, 1, 1, 1, 1, 1
-    columns: 1, 1, 1, 1, 1, 1, 1, 1, 1, 1
-    ##........
-    .#........
-    ..#.......
-    ...#......
-    ....#.....
-    .....#....
-    ......#...
-    .......#..
-    ........#.
-    .........#
-    """
-  with_tool(() => {
-    output = run_command("", input: input).stdout
-    expect output.lines()[1] == "  FAIL  Slope (line 3): stale clues (as written: no solution)"
-    expect not output.contains("--guesses")
-  })
-}
-
-test "puzzles and chapters that are out of order get warnings, and still pass" with scenarios {
-  input = chapter("One", :hard, [knot, dot]) + chapter("Two", :easy, [corner])
-  expected = """
-    Chapter: One (allows hard)
-      ok    Knot (line 3): medium
-      ok    Dot (line 11): easy
-      warn  Out of order: Knot (medium) comes before Dot (easy)
-
-    Chapter: Two (allows easy)
-      ok    Corner (line 17): easy
-
-    warn  Chapters out of order: One (hard) comes before Two (easy)
-    3 puzzles: 3 passed, 0 failed, 2 warnings
-
-    """
-  with_tool(() => {
-    expect run_command("", input: input) == CommandResult { stdout: expected }
   })
 }
 
@@ -221,33 +45,6 @@ test "keeping a cell that's outside the picture is a mistake" with scenarios {
   stderr = "faircheck: line 6: an item to keep is outside the picture\n"
   with_tool(() => {
     expect run_command("", input: input) == CommandResult { exit_code: 2, stderr }
-  })
-}
-
-test "a name can't send commands to the terminal" with scenarios {
-  with_tool(() => {
-    output = run_command("", input: good_pack.replace("ne", "\u{1b}[2J")).stdout
-    expect output.contains("Chapter: O\u{FFFD}[2J") and output.contains("Cor\u{FFFD}[2Jr")
-  })
-}
-
-test "a name in a warning can't send commands either" with scenarios {
-  input = (
-    chapter("One", :hard, [named("Corner", knot), named("Corner", dot)]) + good_pack
-  ).replace("ne", "\u{1b}\u{8}\u{9b}")
-  with_tool(() => {
-    output = run_command("", input: input).stdout.replace("\u{FFFD}", "_")
-    expect output.contains("Out of order: Cor___r (medium) comes before Cor___r (easy)\n")
-    expect output.contains("Chapters out of order: O___ (hard) comes before O___ (easy)\n")
-  })
-}
-
-test "a clue that's far too long for its line is stale" with scenarios {
-  huge = "{Int.max_value()} {Int.max_value()}"
-  with_tool(() => {
-    outcome = run_command("", input: good_pack.replace("rows: 2", "rows: {huge}"))
-    expect outcome.exit_code == 1 and outcome.stdout.contains("row 1 can't be completed")
-    expect outcome.stdout.contains("row 1 says {huge}, but the picture has 2\n")
   })
 }
 
@@ -270,58 +67,6 @@ test "a damaged pack is either checked or refused" (position: u16, new_byte: u8?
     } else {
       expect outcome.stderr == "" and outcome.stdout.contains(" passed, {outcome.exit_code} failed")
     }
-  })
-}
-
-// Runs the tool on a generated pack, checks all that it does, and returns the report.
-fn checked_report(seed: Int, guesses: Int?) -> Text {
-  (input, chapters) = random_pack(seed)
-  outcome = run_command(if guesses is some(limit) { "--guesses {limit}" } else { "" }, input: input)
-  failed = proofread(outcome.stdout, chapters, may_give_up: guesses is not none)
-  expect outcome.exit_code == Int(failed > 0) and outcome.stderr == ""
-  outcome.stdout
-}
-
-// The generated packs have to reach every kind of thing that a report can say.
-const kinds_of_line: List<Text> = [
-  "): easy\n",
-  "): medium\n",
-  "): hard\n",
-  "): needs medium reasoning",
-  "): needs hard reasoning",
-  "(as written: multiple solutions)",
-  "The next step is hard",
-  "There's only one solution",
-  "Every way to fill in",
-  "contradict each other",
-  "has no clue",
-  "no such line",
-  "\n\n             1 ",  // This is one wide solution below another.
-  "  Out of order",
-  "Chapters out of order",
-  " 0 failed",
-]
-
-test "every line of a generated pack's report is true" with scenarios {
-  set_time_limit(120s)
-  with_tool(() => {
-    var reports = ""
-    for seed in 0..100 { reports.add(checked_report(seed, none)) }
-    expect kinds_of_line.filter(kind => not reports.contains(kind)) == []
-  })
-}
-
-test "a report is still true when there are few guesses" (seed: u16) with scenarios {
-  with_tool(() => { _ = checked_report(seed, seed % 4) })
-}
-
-const example_report: [u8] = embed "../examples/report.txt"
-
-test "the example pack gives the example report" with scenarios {
-  with_tool(() => {
-    scenarios.write_file("example.txt", example_pack)
-    expect run_command("example.txt")
-      == CommandResult { exit_code: 1, stdout: example_report.utf8_lossy() }
   })
 }
 
