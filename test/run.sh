@@ -73,6 +73,24 @@ expect_exit 0 "$PROGRAM" --retouch 0 --save /dev/fd/3 pack 3> third
 cmp pack third
 expect_exit 0 "$PROGRAM" --retouch 0 --save /dev/null pack
 
+# Prints a pack that has a byte-order mark, CR LF, indentation, an escape in a name and no last
+# line feed, given its two clue lines.
+odd_pack() {
+  printf '\357\273\277chapter: Café\r\nallows: easy\r\n\r\n  // Its leg was moved.\r\n'
+  printf '  puzzle: Sto\033ol\r\n  %s\r\n  %s \r\n\t###\r\n\t.#.' "$1" "$2"
+}
+
+# The report replaces the escape, and the pack that follows it keeps every one of those bytes.
+odd_pack 'rows:3,1 1' 'columns:2,1,2' > odd
+expect_exit 1 "$PROGRAM" --brief --retouch 0 --save /dev/stdout < odd
+{
+  printf 'Chapter: Café (allows easy)\n'
+  printf '  FAIL  Sto\357\277\275ol (line 5): stale clues (as written: easy)\n'
+  printf "        Retouch: only the clues, and it's easy.\n\n"
+  printf '1 puzzle: 0 passed, 1 failed\nRetouches: 1 found, 0 not found\n'
+  odd_pack 'rows: 3, 1' 'columns: 1, 2, 1'
+} | cmp - out
+
 mkfifo pipe
 timeout 60 cat pipe > piped &
 expect_exit 0 "$PROGRAM" --retouch 0 --save pipe pack

@@ -61,6 +61,45 @@ test "a puzzle that's too hard shows where the player stops, and the way on" wit
   })
 }
 
+test "a puzzle that needs hard reasoning passes only where that's allowed" with scenarios {
+  comet = """
+    puzzle: Comet
+    rows: 3, 2, 2 1, 2, 3
+    columns: 1, 1, 2 1, 4, 1 1, 1 1
+    ...###
+    ..##..
+    ..##.#
+    ...##.
+    ###...
+    """
+  input = chapter("Dusk", :medium, [comet]) + chapter("Night", :hard, [comet, dot])
+  expected = """
+    Chapter: Dusk (allows medium)
+      FAIL  Comet (line 3): needs hard reasoning
+            The reasoning that this chapter allows stops with 19 cells undecided (?):
+                 1       5
+              1  ? ? ? ? ? ?
+              2  . . # # . .
+              3  ? ? ? # ? ?
+              4  . . ? # ? .
+              5  ? ? ? ? ? ?
+            The next step is hard, in row 3 (clue 2 1):
+              from  ? ? ? # ? ?
+              to    ? ? ? # . ?
+
+    Chapter: Night (allows hard)
+      ok    Comet (line 13): hard
+      ok    Dot (line 21): easy
+      warn  Out of order: Comet (hard) comes before Dot (easy)
+
+    3 puzzles: 2 passed, 1 failed, 1 warning
+
+    """
+  with_tool(() => {
+    expect run_command("", input: input) == CommandResult { exit_code: 1, stdout: expected }
+  })
+}
+
 test "clues that contradict each other name the line where that shows" with scenarios {
   expected = """
     Chapter: One (allows easy)
@@ -133,6 +172,66 @@ test "a stalled puzzle has multiple solutions only when two are shown" with scen
   })
 }
 
+test "wide solutions are drawn one below the other, and tall ones line up their row numbers"
+    with scenarios {
+  wide = """
+    puzzle: Wide
+    rows: 1, 1
+    columns: 1, 0, 0, 0, 0, 0, 0, 0, 0, 0, 0, 0, 0, 0, 0, 0, 0, 0, 0, 0, 1
+    #....................
+    ....................#
+    """
+  tall = "puzzle: Tall\nrows: 1, {"0, ".repeat(8)}1\ncolumns: 1, 1\n#.\n{"..\n".repeat(8)}.#"
+  input = chapter("Banners", :hard, [wide, tall])
+  expected = """
+    Chapter: Banners (allows hard)
+      FAIL  Wide (line 3): multiple solutions
+            Deduction stalls with 4 cells undecided (?):
+                 1       5         10        15        20
+              1  ? . . . . . . . . . . . . . . . . . . . ?
+              2  ? . . . . . . . . . . . . . . . . . . . ?
+            Both of these match the clues (@ is filled in one and blank in the other):
+                 1       5         10        15        20
+              1  . . . . . . . . . . . . . . . . . . . . @
+              2  @ . . . . . . . . . . . . . . . . . . . .
+
+                 1       5         10        15        20
+              1  @ . . . . . . . . . . . . . . . . . . . .
+              2  . . . . . . . . . . . . . . . . . . . . @
+      FAIL  Tall (line 8): multiple solutions
+            Deduction stalls with 4 cells undecided (?):
+                  1
+               1  ? ?
+               2  . .
+               3  . .
+               4  . .
+               5  . .
+               6  . .
+               7  . .
+               8  . .
+               9  . .
+              10  ? ?
+            Both of these match the clues (@ is filled in one and blank in the other):
+                  1          1
+               1  . @     1  @ .
+               2  . .     2  . .
+               3  . .     3  . .
+               4  . .     4  . .
+               5  . .     5  . .
+               6  . .     6  . .
+               7  . .     7  . .
+               8  . .     8  . .
+               9  . .     9  . .
+              10  @ .    10  . @
+
+    2 puzzles: 0 passed, 2 failed
+
+    """
+  with_tool(() => {
+    expect run_command("", input: input) == CommandResult { exit_code: 1, stdout: expected }
+  })
+}
+
 test "a stalled puzzle may have just one solution, or none" with scenarios {
   heading = "chapter: A\nallows: hard\npuzzle: B\n"
   one = heading + "rows: 2, 1, 1, 2\ncolumns: 2, 1 1, 1 1\n.##\n#..\n#..\n.##"
@@ -145,6 +244,49 @@ test "a stalled puzzle may have just one solution, or none" with scenarios {
     second = run_command("", input: no_solution)
     expect second.exit_code == 1 and second.stdout.contains("(as written: no solution)\n")
     expect second.stdout.contains("Every way to fill in the rest breaks a clue.")
+  })
+}
+
+test "a stalled puzzle is drawn even without two solutions, and a contradiction isn't"
+    with scenarios {
+  hook = "puzzle: Hook\nrows: 2, 1, 1, 2\ncolumns: 2, 1 1, 1 1\n.##\n#..\n#..\n.##"
+  slope = "puzzle: Slope\nrows: 1, 1, 1\ncolumns: 1, 1\n#.\n.#\n.."
+  input = chapter("Odd ones", :hard, [hook, slope, corner.replace("rows: 2, 1", "rows: 2, 2")])
+  expected = """
+    Chapter: Odd ones (allows hard)
+      FAIL  Hook (line 3): needs a guess
+            Deduction stalls with 8 cells undecided (?):
+                 1
+              1  ? # ?
+              2  ? . ?
+              3  ? . ?
+              4  ? # ?
+            There's only one solution, but no single row or column leads any further.
+      FAIL  Slope (line 10): stale clues (as written: no solution)
+            These clues don't match the picture:
+              row 3 says 1, but the picture has 0
+            To match it, write:
+              rows: 1, 1, 0
+              columns: 1, 1
+            Deduction stalls with 6 cells undecided (?):
+                 1
+              1  ? ?
+              2  ? ?
+              3  ? ?
+            Every way to fill in the rest breaks a clue.
+      FAIL  Corner (line 16): stale clues (as written: no solution)
+            These clues don't match the picture:
+              row 2 says 2, but the picture has 1
+            To match it, write:
+              rows: 2, 1
+              columns: 2, 1
+            The clues contradict each other: column 2 can't be completed.
+
+    3 puzzles: 0 passed, 3 failed
+
+    """
+  with_tool(() => {
+    expect run_command("", input: input) == CommandResult { exit_code: 1, stdout: expected }
   })
 }
 

@@ -1,7 +1,7 @@
 // What happens to a pack that has a mistake in its format, or unusual line endings.
 import server/scenarios { CommandResult, run_command }
 import ../main { with_tool }
-import ./packs { chapter, example_pack, good_pack, heart, house, keeping }
+import ./packs { chapter, corner, example_pack, good_pack, heart, house, keeping }
 
 // ## Mistakes
 
@@ -9,6 +9,22 @@ test "only the first mistake is reported, and no puzzle before it is checked" wi
   with_tool(() => {
     expect run_command("", input: good_pack + "\nchapter:\nallows: nothing")
       == CommandResult { exit_code: 2, stderr: "faircheck: line 8: expected `chapter: NAME`\n" }
+  })
+}
+
+test "a picture's uneven row is a mistake, even after a good puzzle" with scenarios {
+  input = chapter("Town", :easy, [corner, "puzzle: Step\nrows: 1, 2\ncolumns: 2, 1\n#.\n##."])
+  stderr = "faircheck: line 12: this row of the picture isn't as wide as the first\n"
+  with_tool(() => {
+    expect run_command("", input: input) == CommandResult { exit_code: 2, stderr }
+  })
+}
+
+test "a pack with no puzzles is refused" with scenarios {
+  input = "// Nothing was exported.\n" + chapter("Town", :easy, [])
+  stderr = "faircheck: line 4: the pack has no puzzles\n"
+  with_tool(() => {
+    expect run_command("", input: input) == CommandResult { exit_code: 2, stderr }
   })
 }
 

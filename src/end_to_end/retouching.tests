@@ -137,6 +137,34 @@ test "a retouch leaves kept cells alone, and may change one that harder reasonin
   })
 }
 
+test "a retouch is found even if the search for solutions gives up" with scenarios {
+  input = chapter("Lines", :easy, [slash])
+  expected = """
+    Chapter: Lines (allows easy)
+      FAIL  Slash (line 3): needs a guess
+            Deduction stalls with 4 cells undecided (?):
+                 1
+              1  ? ?
+              2  ? ?
+            The search gave up, so the number of solutions isn't known. Try a higher --guesses.
+            Retouch: change 1 cell, and it's easy:
+              clear row 1, column 1
+                 1
+              1  - .
+              2  . #
+              rows: 0, 1
+              columns: 0, 1
+
+    1 puzzle: 0 passed, 1 failed
+    Retouches: 1 found, 0 not found
+
+    """
+  with_tool(() => {
+    expect run_command("--guesses 0 --retouch 1", input: input)
+      == CommandResult { exit_code: 1, stdout: expected }
+  })
+}
+
 // ## Limits
 
 // It stalls with 8 cells undecided, and its smallest retouch changes 2 of them.

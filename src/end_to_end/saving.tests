@@ -5,7 +5,7 @@ import sim
 import tasks
 import server/scenarios { CommandResult, HostProcess, run_command, start_command }
 import ../main { with_tool }
-import ./packs { chapter, dot, good_pack, heart, house }
+import ./packs { chapter, corner, dot, good_pack, heart, house }
 
 // Its picture has outgrown its clues, and needs one cell cleared.
 const kite = "puzzle: Kite\nrows: 2, 2\ncolumns: 2, 2\n##..\n##..\n..#.\n...#"
@@ -118,6 +118,25 @@ test "a save that fails says so, and leaves the old file" with scenarios {
     expect outcome.exit_code == 2 and outcome.stdout.ends_with("2 found, 0 not found\n")
     expect outcome.stderr.starts_with("faircheck: the pack couldn't be saved: \"pack.txt\": ")
     expect scenarios.read_file("pack.txt") == good_pack
+  })
+}
+
+test "a save into a missing folder fails after the report, and creates nothing" with scenarios {
+  report = """
+    Chapter: Town (allows easy)
+      ok    Corner (line 3): easy
+
+    1 puzzle: 1 passed, 0 failed
+    Retouches: 0 found, 0 not found
+
+    """
+  with_tool(() => {
+    scenarios.write_file("pack.txt", chapter("Town", :easy, [corner]))
+    names = io.list_names(".")
+    outcome = run_command("--retouch 1 --save missing/out.txt pack.txt")
+    expect outcome.exit_code == 2 and outcome.stdout == report
+    expect outcome.stderr.contains("couldn't be saved")
+    expect io.list_names(".") == names and names.has("pack.txt")
   })
 }
 
