@@ -3,7 +3,7 @@ part proofs/retouch
 
 import ./board as boards { Board }
 import ./clues { Clues, clues_for, is_solution }
-import ./dead_end { DeadEnd }
+import ./shortcut { Standstill }
 import ./game
 import ./grid { Picture, Spot, is_in_reading_order }
 import ./keep { Area }
@@ -99,7 +99,7 @@ pub fn suggest(puzzle: Puzzle, allows: Level, max_cells: Limit, max_tries: Limit
 
   permitted = permitted_cells(board, puzzle.kept)
   prove permitted.size == count
-  dead_end = DeadEnd(board, clues_for(puzzle.artwork), allows)
+  standstill = Standstill(board, clues_for(puzzle.artwork), allows)
   var sets = 1
   for size in 1..min(max_cells, permitted.size) + 1 {
     invariant every other: Retouch {
@@ -112,7 +112,7 @@ pub fn suggest(puzzle: Puzzle, allows: Level, max_cells: Limit, max_tries: Limit
     // A number of sets that's too large for an Int is over any limit.
     sets = count_sets(permitted.size, size, sets) else return :gave_up_before(size)
     if sets > max_tries { return :gave_up_before(size) }
-    if best_with(puzzle.artwork, allows, dead_end, [], size, permitted, none) is some(best) {
+    if best_with(puzzle.artwork, allows, standstill, [], size, permitted, none) is some(best) {
       return :found(best)
     }
   }
@@ -222,13 +222,13 @@ spec fn contends(retouch: Retouch, artwork: Picture, allows: Level, to_beat: Int
 fn best_with(
   artwork: Picture,
   allows: Level,
-  dead_end: DeadEnd,
+  standstill: Standstill,
   chosen: [Spot],
   more: Size,
   later: [Spot],
   to_beat: Int?,
 ) -> Retouch? {
-  proved require is_in_reading_order(chosen + later), dead_end.level == allows
+  proved require is_in_reading_order(chosen + later), standstill.level == allows
   claim if result is some(found) {
     extends(found.cells, chosen, more, later)
       and contends(found, artwork, allows, to_beat)
@@ -241,7 +241,9 @@ fn best_with(
     }
   }
 
-  if more == 0 { return try_cells(artwork, allows, dead_end, chosen, to_beat) }
+  if more == 0 {
+    return try_cells(artwork, allows, standstill, chosen, to_beat)
+  }
 
   var best: Retouch? = none, shortest = to_beat
   for at, spot in later {
@@ -266,7 +268,7 @@ fn best_with(
     found = best_with(
       artwork,
       allows,
-      dead_end,
+      standstill,
       chosen + [spot],
       more - 1,
       later[at + 1..],
@@ -282,11 +284,11 @@ fn best_with(
 fn try_cells(
   artwork: Picture,
   allows: Level,
-  dead_end: DeadEnd,
+  standstill: Standstill,
   cells: [Spot],
   to_beat: Int?,
 ) -> Retouch? {
-  proved require is_in_reading_order(cells), dead_end.level == allows
+  proved require is_in_reading_order(cells), standstill.level == allows
   claim if result is some(found) {
     found.cells == cells and contends(found, artwork, allows, to_beat) and found.has_true_level()
   }
@@ -301,7 +303,7 @@ fn try_cells(
   if to_beat is some(length) and outline(picture) >= length { return none }
 
   // Most sets end here, at a small part of the cost of a whole solve.
-  if dead_end.rules_out(clues_for(picture)) { return none }
+  if standstill.rules_out(clues_for(picture)) { return none }
 
   (board, level) = play(picture, allows)
   if boards.is_finished(board) { Retouch { cells, picture, level } } else { none }

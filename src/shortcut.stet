@@ -12,17 +12,17 @@ import ./solver { Step }
 import ./standstill { is_sized_for, is_standstill }
 
 // A board on which a level of reasoning can mark no more cells.
-pub type DeadEnd { board: Board, clues: Clues, pub readonly level: Level }
+pub type Standstill { board: Board, clues: Clues, pub readonly level: Level }
   claim is_standstill(@board, @clues, @level)
 
-pub fn DeadEnd.new(take board: Board, take clues: Clues, level: Level) -> DeadEnd {
+pub fn Standstill.new(take board: Board, take clues: Clues, level: Level) -> Standstill {
   proved require is_standstill(board, clues, level)
 
-  DeadEnd { board, clues, level }
+  Standstill { board, clues, level }
 }
 
 // False settles nothing, since a player might never reach the free marks with the other clues.
-pub fn DeadEnd.rules_out(self, other: Clues) -> Bool {
+pub fn Standstill.rules_out(self, other: Clues) -> Bool {
   require other.rows.size == @clues.rows.size, other.columns.size == @clues.columns.size
   claim if result { not can_finish(other, @level) }
 

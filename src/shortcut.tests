@@ -2,25 +2,25 @@ import ./clues as clue_lists { clues_for }
 import ./player
 import ./samples { picture, random_picture }
 
-fn dead_end_of(clues: Clues, level: Level) -> DeadEnd {
-  DeadEnd(solver.solve(clues, level).board, clues, level)
+fn standstill_of(clues: Clues, level: Level) -> Standstill {
+  Standstill(solver.solve(clues, level).board, clues, level)
 }
 
 test "a change that leaves another part of the picture undecided is ruled out" {
-  dead_end = dead_end_of(clues_for(picture("#.#.. .##.. ##### ..##. ..#.#")), :hard)
-  expect dead_end.rules_out(clues_for(picture("..#.. .##.. ##### ..##. ..#.#")))
+  standstill = standstill_of(clues_for(picture("#.#.. .##.. ##### ..##. ..#.#")), :hard)
+  expect standstill.rules_out(clues_for(picture("..#.. .##.. ##### ..##. ..#.#")))
 }
 
 test "it never rules out a puzzle that the model can finish, whichever cell is changed" {
   var kinds = Set<(Bool, Bool)>()
   for seed in 0..60 {
     (artwork, level) = (random_picture(seed, 5, 4, 35), Level.all[seed % 3])
-    dead_end = dead_end_of(clues_for(artwork), level)
+    standstill = standstill_of(clues_for(artwork), level)
     for at in 0..20 {
       var rows = copy artwork.rows
       rows[at / 5][at % 5] = not rows[at / 5][at % 5]
       clues = samples.model_clues(rows)
-      _ = kinds.add((dead_end.rules_out(clues), player.can_finish(clues, level)))
+      _ = kinds.add((standstill.rules_out(clues), player.can_finish(clues, level)))
     }
   }
 
