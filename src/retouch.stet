@@ -44,6 +44,18 @@ spec fn Suggestion.last_size_tried(self) -> Int {
   }
 }
 
+// A picture, and the clues that match it.
+type Draft { picture: Picture, clues: Clues }
+  claim is_solution(@picture, @clues)
+
+fn Draft.new(take picture: Picture) -> Draft {
+  clues = clues_for(picture)
+  Draft { picture, clues }
+}
+
+// How far a player gets with a draft, and the hardest level that they use.
+data Progress { board: Board, level: Level }
+
 // Tries each size in turn, and gives up before one that has more than `max_tries` sets of cells.
 // Of the puzzle's written clues, only their number plays a part.
 pub fn suggest(puzzle: Puzzle, allows: Level, max_cells: Limit, max_tries: Limit) -> Suggestion {
@@ -83,7 +95,7 @@ pub fn suggest(puzzle: Puzzle, allows: Level, max_cells: Limit, max_tries: Limit
   }
 
   // It gives up at the first size that has too many sets, and nowhere else.
-  spec count = permitted_cells(play(puzzle.artwork, allows).0, puzzle.kept).size
+  spec count = permitted_cells(Draft(puzzle.artwork).solve(allows).board, puzzle.kept).size
   claim if result is :gave_up_before(size) {
     1 <= size <= max_cells and sets_of(count, size) > max_tries
   }
@@ -92,14 +104,15 @@ pub fn suggest(puzzle: Puzzle, allows: Level, max_cells: Limit, max_tries: Limit
 
   if is_resize_unclear(puzzle) { return :not_tried }
 
-  (board, level) = play(puzzle.artwork, allows)
-  if boards.is_finished(board) {
-    return :found(Retouch { cells: [], picture: puzzle.artwork, level })
+  original = Draft(puzzle.artwork)
+  progress = original.solve(allows)
+  if boards.is_finished(progress.board) {
+    return :found(Retouch { cells: [], picture: puzzle.artwork, level: progress.level })
   }
 
-  permitted = permitted_cells(board, puzzle.kept)
+  permitted = permitted_cells(progress.board, puzzle.kept)
   prove permitted.size == count
-  standstill = Standstill(board, clues_for(puzzle.artwork), allows)
+  standstill = Standstill(progress.board, original.clues, allows)
   var sets = 1
   for size in 1..min(max_cells, permitted.size) + 1 {
     invariant every other: Retouch {
@@ -148,35 +161,41 @@ fn count_sets(count: Size, size: Size, smaller_sets: Int) -> Int? {
   smaller_sets.mul_div(count - size + 1, size, :floor)
 }
 
-// Solves a picture from its own clues. Returns how far that gets, and the hardest level that's
-// used.
-fn play(picture: Picture, allows: Level) -> (Board, Level) {
-  claim is_standstill(result.0, clues_for(picture), allows)
-  claim boards.is_finished(result.0) == is_playable(picture, allows)
-  claim if boards.is_finished(result.0) {
+fn Draft.solve(self, allows: Level) -> Progress {
+  claim is_standstill(result.board, @clues, allows)
+  claim boards.is_finished(result.board) == is_playable(@picture, allows)
+  claim if boards.is_finished(result.board) {
     every level: Level {
-      is_playable(picture, level) == not result.1.is_harder_than(level)
+      is_playable(@picture, level) == not result.level.is_harder_than(level)
     }
   } else {
     every spot: Spot {
-      is_undecided(spot, result.0) == remedy.is_left_undecided(spot, picture, allows)
+      is_undecided(spot, result.board) == remedy.is_left_undecided(spot, @picture, allows)
     }
   }
 
-  own = clues_for(picture)
   prove every other: Clues {
-    if is_solution(picture, other) { other == own }
+    if is_solution(@picture, other) { other == @clues }
   }
 
-  attempt = solver.solve(own, allows)
-  proof game.all_games_stop_together(attempt.board, own, allows)
+  attempt = solver.solve(@clues, allows)
+  proof game.all_games_stop_together(attempt.board, @clues, allows)
   prove every stuck: Board, level: Level {
-    if game.is_stuck(stuck, own, level) { not game.can_finish(own, level) }
+    if game.is_stuck(stuck, @clues, level) { not game.can_finish(@clues, level) }
   } by {
-    game.one_game_decides(stuck, own, level)
+    game.one_game_decides(stuck, @clues, level)
   }
 
-  (attempt.board, attempt.level())
+  Progress { board: attempt.board, level: attempt.level() }
+}
+
+// Counts the sides of filled cells that meet a blank cell or the border. Those are the two ends of
+// each run, across and down.
+fn Draft.outline(self) -> Int {
+  claim result == outline_of(@picture)
+
+  proof runs_give_outline(@picture, @clues)
+  2 * (@clues.rows.sum(clue => clue.size) + @clues.columns.sum(clue => clue.size))
 }
 
 fn permitted_cells(stuck: Board, kept: [Area]) -> List<Spot> {
@@ -274,7 +293,7 @@ fn best_with(
       later[at + 1..],
       shortest,
     ) else continue
-    shortest = outline(found.picture)
+    shortest = Draft(found.picture).outline()
     best = found
   }
 
@@ -299,14 +318,15 @@ fn try_cells(
     }
   }
 
-  picture = changed(artwork, cells)
-  if to_beat is some(length) and outline(picture) >= length { return none }
+  draft = Draft(changed(artwork, cells))
+  if to_beat is some(length) and draft.outline() >= length { return none }
 
   // Most sets end here, at a small part of the cost of a whole solve.
-  if standstill.rules_out(clues_for(picture)) { return none }
+  if standstill.rules_out(draft.clues) { return none }
 
-  (board, level) = play(picture, allows)
-  if boards.is_finished(board) { Retouch { cells, picture, level } } else { none }
+  progress = draft.solve(allows)
+  if not boards.is_finished(progress.board) { return none }
+  Retouch { cells, picture: draft.picture, level: progress.level }
 }
 
 fn changed(artwork: Picture, cells: [Spot]) -> Picture {
@@ -318,14 +338,4 @@ fn changed(artwork: Picture, cells: [Spot]) -> Picture {
   }))
 
   grid.of_rows(artwork.width, rows)
-}
-
-// Counts the sides of filled cells that meet a blank cell or the border. Those are the two ends of
-// each run, across and down.
-fn outline(picture: Picture) -> Int {
-  claim result == outline_of(picture)
-
-  runs = clues_for(picture)
-  proof runs_give_outline(picture, runs)
-  2 * (runs.rows.sum(clue => clue.size) + runs.columns.sum(clue => clue.size))
 }

@@ -33,7 +33,7 @@ test "it suggests what the model does, on pictures that reach every kind of answ
 
 test "an outline is the sides that meet a blank cell or the border" (seed: u16) {
   artwork = random_picture(seed, 1 + seed % 5, 1 + seed % 7, seed % 101)
-  expect outline(artwork) == retoucher.open_sides(artwork.rows)
+  expect Draft(artwork).outline() == retoucher.open_sides(artwork.rows)
 }
 
 test "the shortest outline wins, and then the earliest cell that isn't kept" {
