@@ -56,6 +56,10 @@ fn Draft.new(take picture: Picture) -> Draft {
 // How far a player gets with a draft, and the hardest level that they use.
 data Progress { board: Board, level: Level }
 
+// What every set of cells is tried against: the picture as it was drawn, and where its chapter's
+// reasoning got stuck on it.
+type RetouchSearch { artwork: Picture, standstill: Standstill }
+
 // Tries each size in turn, and gives up before one that has more than `max_tries` sets of cells.
 // Of the puzzle's written clues, only their number plays a part.
 pub fn suggest(puzzle: Puzzle, allows: Level, max_cells: Limit, max_tries: Limit) -> Suggestion {
@@ -113,6 +117,7 @@ pub fn suggest(puzzle: Puzzle, allows: Level, max_cells: Limit, max_tries: Limit
   permitted = permitted_cells(progress.board, puzzle.kept)
   prove permitted.size == count
   standstill = Standstill(progress.board, original.clues, allows)
+  search = RetouchSearch { artwork: original.picture, standstill }
   var sets = 1
   for size in 1..min(max_cells, permitted.size) + 1 {
     invariant every other: Retouch {
@@ -125,9 +130,15 @@ pub fn suggest(puzzle: Puzzle, allows: Level, max_cells: Limit, max_tries: Limit
     // A number of sets that's too large for an Int is over any limit.
     sets = count_sets(permitted.size, size, sets) else return :gave_up_before(size)
     if sets > max_tries { return :gave_up_before(size) }
-    if best_with(puzzle.artwork, allows, standstill, [], size, permitted, none) is some(best) {
-      return :found(best)
+
+    // The search meets every retouch of this size that would do. Saying so keeps the proof quick.
+    prove every other: Retouch {
+      if would_do(other, puzzle, allows) and other.cells.size == size {
+        extends(other.cells, [], size, permitted) and search.is_contender(other, none)
+      }
     }
+
+    if search.best_with([], size, permitted, none) is some(best) { return :found(best) }
   }
 
   prove every other: Retouch {
@@ -230,45 +241,41 @@ spec fn extends(cells: [Spot], chosen: [Spot], more: Int, later: [Spot]) -> Bool
     and every at in chosen.size..cells.size { later.has(cells[at]) }
 }
 
-// It makes the picture fair, with an outline that's shorter than `to_beat`.
-spec fn contends(retouch: Retouch, artwork: Picture, allows: Level, to_beat: Int?) -> Bool {
-  makes_fair(retouch, artwork, allows)
+// The retouch makes the picture fair, with an outline that's shorter than `to_beat`.
+spec fn RetouchSearch.is_contender(self, retouch: Retouch, to_beat: Int?) -> Bool {
+  makes_fair(retouch, @artwork, @standstill.level)
     and not (to_beat is some(length) and outline_of(retouch.picture) >= length)
 }
 
 // Returns the best retouch that changes the `chosen` cells and `more` of the `later` ones, if its
 // outline is shorter than `to_beat`. Sets are tried in reading order, so the first wins a tie.
-fn best_with(
-  artwork: Picture,
-  allows: Level,
-  standstill: Standstill,
+fn RetouchSearch.best_with(
+  self,
   chosen: [Spot],
   more: Size,
   later: [Spot],
   to_beat: Int?,
 ) -> Retouch? {
-  proved require is_in_reading_order(chosen + later), standstill.level == allows
+  proved require is_in_reading_order(chosen + later)
   claim if result is some(found) {
     extends(found.cells, chosen, more, later)
-      and contends(found, artwork, allows, to_beat)
+      and @is_contender(found, to_beat)
       and found.has_true_level()
   }
 
   claim every other: Retouch {
-    if extends(other.cells, chosen, more, later) and contends(other, artwork, allows, to_beat) {
+    if extends(other.cells, chosen, more, later) and @is_contender(other, to_beat) {
       result is some(found) and is_as_good(found, other)
     }
   }
 
-  if more == 0 {
-    return try_cells(artwork, allows, standstill, chosen, to_beat)
-  }
+  if more == 0 { return @try_cells(chosen, to_beat) }
 
   var best: Retouch? = none, shortest = to_beat
   for at, spot in later {
     invariant if best is some(found) {
       extends(found.cells, chosen, more, later)
-        and contends(found, artwork, allows, to_beat)
+        and @is_contender(found, to_beat)
         and found.has_true_level()
         and later[..at].has(found.cells[chosen.size])
         and shortest is some(length)
@@ -278,21 +285,13 @@ fn best_with(
     }
 
     invariant every other: Retouch {
-      if extends(other.cells, chosen, more, later) and contends(other, artwork, allows, to_beat) {
+      if extends(other.cells, chosen, more, later) and @is_contender(other, to_beat) {
         (best is some(found) and is_as_good(found, other))
           or extends(other.cells, chosen, more, later[at..])
       }
     }
 
-    found = best_with(
-      artwork,
-      allows,
-      standstill,
-      chosen + [spot],
-      more - 1,
-      later[at + 1..],
-      shortest,
-    ) else continue
+    found = @best_with(chosen + [spot], more - 1, later[at + 1..], shortest) else continue
     shortest = Draft(found.picture).outline()
     best = found
   }
@@ -300,31 +299,25 @@ fn best_with(
   best
 }
 
-fn try_cells(
-  artwork: Picture,
-  allows: Level,
-  standstill: Standstill,
-  cells: [Spot],
-  to_beat: Int?,
-) -> Retouch? {
-  proved require is_in_reading_order(cells), standstill.level == allows
+fn RetouchSearch.try_cells(self, cells: [Spot], to_beat: Int?) -> Retouch? {
+  proved require is_in_reading_order(cells)
   claim if result is some(found) {
-    found.cells == cells and contends(found, artwork, allows, to_beat) and found.has_true_level()
+    found.cells == cells and @is_contender(found, to_beat) and found.has_true_level()
   }
 
   claim every other: Retouch {
-    if other.cells == cells and contends(other, artwork, allows, to_beat) {
+    if other.cells == cells and @is_contender(other, to_beat) {
       result is some(found) and found.picture == other.picture
     }
   }
 
-  draft = Draft(changed(artwork, cells))
+  draft = Draft(changed(@artwork, cells))
   if to_beat is some(length) and draft.outline() >= length { return none }
 
   // Most sets end here, at a small part of the cost of a whole solve.
-  if standstill.rules_out(draft.clues) { return none }
+  if @standstill.rules_out(draft.clues) { return none }
 
-  progress = draft.solve(allows)
+  progress = draft.solve(@standstill.level)
   if not boards.is_finished(progress.board) { return none }
   Retouch { cells, picture: draft.picture, level: progress.level }
 }
