@@ -2,7 +2,6 @@
 import ./clues { clues_for }
 import ./grid { Picture }
 import ./pack { LineNumbers, Puzzle }
-import ./report
 import ./retouch { Suggestion }
 
 // A puzzle's new picture, and where that puzzle is in the pack.
@@ -17,17 +16,13 @@ spec fn Mend.has_line(self, number: Int) -> Bool {
   number == @lines.rows or number == @lines.columns or @lines.picture.has(number)
 }
 
-// This is one of the puzzle's clue lines as the report writes it, or a row of its new picture.
+// This is one of the puzzle's clue lines as a pack has it, or a row of its new picture.
 spec fn Mend.calls_for(self, number: Int, content: [u8]) -> Bool {
-  (number == @lines.rows and content == report.rows_line(clues_for(@picture)).bytes)
-    or (number == @lines.columns and content == report.columns_line(clues_for(@picture)).bytes)
-    or any y, row in @picture.rows { @lines.picture.get(y) == number and spells(content, row) }
-}
-
-spec fn spells(content: [u8], row: [Bool]) -> Bool {
-  content.size == row.size and every x, is_filled in row {
-    content[x] == if is_filled { '#' } else { '.' }
-  }
+  (number == @lines.rows and content == pack.rows_line(clues_for(@picture)).bytes)
+    or (number == @lines.columns and content == pack.columns_line(clues_for(@picture)).bytes)
+    or any y, row in @picture.rows {
+      @lines.picture.get(y) == number and pack.spells(content, row)
+    }
 }
 
 // Each line that a mend has is rewritten as it calls for, and every other line is as it was.
@@ -37,7 +32,7 @@ spec fn is_mended(after: [List<u8>], lines: [[u8]], mends: [Mend]) -> Bool {
       after[at] == line
     } else {
       any content: Text {
-        after[at] == rewritten(line, content)
+        after[at] == pack.rewritten(line, content)
           and any mend in mends { mend.calls_for(at + 1, content) }
       }
     }
@@ -50,7 +45,7 @@ pub fn mended(source: [u8], mends: [Mend]) -> List<u8> {
     result == lines.join("\n") and is_mended(lines, source.parts('\n'), mends)
   }
 
-  mended_lines(source.split('\n').list(), mends).join("\n")
+  mended_lines(source.split(pack.line_end).list(), mends).join([pack.line_end])
 }
 
 fn mended_lines(lines: [[u8]], mends: [Mend]) -> List<List<u8>> {
@@ -73,7 +68,7 @@ fn mended_lines(lines: [[u8]], mends: [Mend]) -> List<List<u8>> {
 
   List.filled_by(lines.size, at => {
     if contents.get(at + 1) is some(content) {
-      rewritten(lines[at], content)
+      pack.rewritten(lines[at], content)
     } else {
       copy lines[at]
     }
@@ -90,8 +85,8 @@ fn add_contents(edit contents: Map<Int, Text>, mend: Mend) {
   }
 
   fresh = clues_for(mend.picture)
-  contents[mend.lines.rows] = report.rows_line(fresh)
-  contents[mend.lines.columns] = report.columns_line(fresh)
+  contents[mend.lines.rows] = pack.rows_line(fresh)
+  contents[mend.lines.columns] = pack.columns_line(fresh)
   for y, number in mend.lines.picture {
     invariant every other: Int {
       if other == mend.lines.rows
@@ -103,30 +98,6 @@ fn add_contents(edit contents: Map<Int, Text>, mend: Mend) {
       }
     }
 
-    contents[number] = picture_line(mend.picture.rows[y])
+    contents[number] = pack.picture_line(mend.picture.rows[y])
   }
-}
-
-fn picture_line(row: [Bool]) -> Text {
-  claim spells(result, row)
-
-  var text = ""
-  for is_filled in row {
-    text.push(if is_filled { '#' } else { '.' })
-  }
-
-  text
-}
-
-// Keeps all that the pack's reader ignores at each end of the line.
-fn rewritten(line: [u8], content: [u8]) -> List<u8> {
-  spec text = (line.strip_prefix(pack.byte_order_mark) else line).trim()
-  claim any from in 0..=line.size - text.size {
-    line[from..from + text.size] == text
-      and result == line[..from] + content + line[from + text.size..]
-  }
-
-  unmarked = line.strip_prefix(pack.byte_order_mark) else line
-  start = line.size - unmarked.trim_start().size
-  line[..start] + content + line[start + unmarked.trim().size..]
 }

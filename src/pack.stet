@@ -1,10 +1,11 @@
-// Reads a pack of puzzles. README.md describes the format.
+// The format of a pack, which README.md describes: how to read one, and how to write its lines.
 import ./clues { Clue, Clues, Run }
 import ./grid { Picture }
-import ./keep { Area }
+import ./keep { Area, Range }
 import ./level { Level }
 
-pub const byte_order_mark = "\u{FEFF}"
+pub const line_end: u8 = '\n'
+const byte_order_mark = "\u{FEFF}"
 
 pub data Chapter { name: Text, allows: Level, puzzles: List<Puzzle> }
 
@@ -38,6 +39,16 @@ pub table Problem  | message: Str {
   uneven_picture   | "this row of the picture isn't as wide as the first"
 }
 
+// Returns where a line's content starts and ends. Reading ignores the byte-order mark and the space
+// around it, and rewriting keeps them.
+fn content_bounds(line: [u8]) -> (Size, Size) {
+  unmarked = line.strip_prefix(byte_order_mark) else line
+  start = line.size - unmarked.trim_start().size
+  (start, start + unmarked.trim().size)
+}
+
+// ## Reading
+
 type SourceLine { number: Int, text: Str }
 
 // The lines that aren't blank or comments, and how many of them have been read.
@@ -54,10 +65,10 @@ pub fn parse(source: [u8]) -> List<Chapter> {
 
 fn significant_lines(source: [u8]) -> List<SourceLine> {
   var lines = List<SourceLine>(), number = 0
-  for bytes in source.split('\n') {
+  for line in source.split(line_end) {
     number += 1
-    line = bytes.utf8() else fail Error { line_number: number, problem: :not_utf8 }
-    text = line.trim_prefix(byte_order_mark).trim()
+    (start, end) = content_bounds(line)
+    text = line[start..end].utf8() else fail Error { line_number: number, problem: :not_utf8 }
 
     // Some editors end a line there, so what follows could be puzzles that would be overlooked.
     if text.has('\r') {
@@ -125,12 +136,23 @@ fn parse_clue(text: Str) -> Clue? {
 fn Reader.kept_areas(edit self) -> List<Area> {
   items = @value_of("keep") else return []
   var areas = List<Area>()
-  for item in items.split(',') {
-    areas.push(keep.parse_area(item) else fail @error(:bad_keep))
-  }
+  for item in items.split(',') { areas.push(parse_area(item) else fail @error(:bad_keep)) }
 
   @at += 1
   areas
+}
+
+// Reads one item of a `keep:` line, such as `2 1` or `4-6 1-2`.
+pub fn parse_area(text: Str) -> Area? {
+  [rows, columns] = text.words().list() else return none
+  Area { rows: try parse_range(rows), columns: try parse_range(columns) }
+}
+
+fn parse_range(text: Str) -> Range? {
+  (from, to) = text.cut('-')
+  first = try from.parse_digits(10)
+  last = try (to else from).parse_digits(10)
+  if 1 <= first <= last { Range { first, last } } else { none }
 }
 
 // A picture ends at the next line that has a key. Its size isn't taken from the clues, since an
@@ -169,3 +191,44 @@ fn Reader.line_number(self) -> Int {
 }
 
 fn Reader.error(self, problem: Problem) -> Error { Error { line_number: @line_number(), problem } }
+
+// ## Writing
+
+pub fn rows_line(fresh: Clues) -> Text { "rows: {clue_list_text(fresh.rows)}" }
+
+pub fn columns_line(fresh: Clues) -> Text { "columns: {clue_list_text(fresh.columns)}" }
+
+fn clue_list_text(list: [Clue]) -> Text { list.map(clue => clue_text(clue)).join(", ") }
+
+pub fn clue_text(clue: Clue) -> Text {
+  if clue.is_empty() { "0" } else { clue.map(run => "{run}").join(" ") }
+}
+
+pub spec fn spells(content: [u8], row: [Bool]) -> Bool {
+  content.size == row.size and every x, is_filled in row {
+    content[x] == if is_filled { '#' } else { '.' }
+  }
+}
+
+pub fn picture_line(row: [Bool]) -> Text {
+  claim spells(result, row)
+
+  var text = ""
+  for is_filled in row {
+    text.push(if is_filled { '#' } else { '.' })
+  }
+
+  text
+}
+
+// Replaces a line's content, and keeps all that's around it.
+pub fn rewritten(line: [u8], content: [u8]) -> List<u8> {
+  spec text = (line.strip_prefix(byte_order_mark) else line).trim()
+  claim any from in 0..=line.size - text.size {
+    line[from..from + text.size] == text
+      and result == line[..from] + content + line[from + text.size..]
+  }
+
+  (start, end) = content_bounds(line)
+  line[..start] + content + line[end..]
+}

@@ -2,11 +2,11 @@
 import printf
 import ./board as boards { Board }
 import ./check { Play, TooHard, Verdict }
-import ./clues { Clue, Clues, StaleClue }
+import ./clues { Clues, StaleClue }
 import ./drawing { stacked }
 import ./grid { Line, Picture, Spot }
 import ./order { Jump }
-import ./pack { Chapter, Puzzle }
+import ./pack { Chapter, Puzzle, clue_text, columns_line, rows_line }
 import ./retouch { Retouch, Suggestion }
 import ./search { Solutions }
 import ./sketch { keeps_sketches, shows }
@@ -242,16 +242,6 @@ fn line_name(line: Line) -> Text {
 }
 
 fn cell_count(count: Int) -> Text { count.with_noun("cell", "cells") }
-
-pub fn rows_line(fresh: Clues) -> Text { "rows: {clue_list_text(fresh.rows)}" }
-
-pub fn columns_line(fresh: Clues) -> Text { "columns: {clue_list_text(fresh.columns)}" }
-
-fn clue_list_text(list: [Clue]) -> Text { list.map(clue => clue_text(clue)).join(", ") }
-
-fn clue_text(clue: Clue) -> Text {
-  if clue.is_empty() { "0" } else { clue.map(run => "{run}").join(" ") }
-}
 
 fn indented(spaces: Size, lines: [Text]) -> List<Text> {
   claim keeps_sketches(result, lines)

@@ -2,7 +2,7 @@ import ./retoucher
 import ./samples { picture, random_picture }
 
 fn puzzle_of(artwork: Picture, items: [Str] = []) -> Puzzle {
-  kept = items.map(item => keep.parse_area(item) else panic("the item is well formed"))
+  kept = items.map(item => pack.parse_area(item) else panic("the item is well formed"))
   Puzzle { ..samples.puzzle_of(artwork), kept }
 }
 
