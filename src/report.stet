@@ -11,7 +11,7 @@ import ./retouch { Retouch, Suggestion }
 import ./search { Solutions }
 import ./sketch { keeps_sketches, shows }
 
-pub data Tally { passed: Int = 0, failed: Int = 0, out_of_order: Int = 0 }
+pub data Tally { passed: Int = 0, failed: Int = 0, out_of_order: Int = 0, retouched: Int = 0 }
 
 pub fn chapter_heading(chapter: Chapter) -> Text {
   "Chapter: {safe(chapter.name)} (allows {chapter.allows.name})"
@@ -107,8 +107,8 @@ pub fn summary(tally: Tally) -> Text {
   "{counts}, {tally.out_of_order.with_noun("warning", "warnings")}"
 }
 
-pub fn retouch_summary(tally: Tally, found: Size) -> Text {
-  "Retouches: {found} found, {tally.failed - found} not found"
+pub fn retouch_summary(tally: Tally) -> Text {
+  "Retouches: {tally.retouched} found, {tally.failed - tally.retouched} not found"
 }
 
 fn jump_text(jump: Jump) -> Text {

@@ -40,6 +40,7 @@ pub fn check_pack(chapters: [Chapter], options: Options, edit mends: List<Mend>)
   claim (result.failed == 0) == every chapter in chapters { is_all_fair(chapter) }
   claim every chapter in chapters { is_reported(chapter) }
   claim options.retouch is none or every chapter in chapters { has_suggestions(chapter) }
+  claim result.retouched == mends.size - old mends.size
   claim if old mends.size == 0 { are_as_printed(mends) }
   claim every jump in chapter_jumps(chapters) { Console.print(report.chapter_jump(jump)) called }
 
@@ -55,7 +56,7 @@ pub fn check_pack(chapters: [Chapter], options: Options, edit mends: List<Mend>)
   }
 
   Console.print(report.summary(tally))
-  if options.retouch is not none { Console.print(report.retouch_summary(tally, mends.size)) }
+  if options.retouch is not none { Console.print(report.retouch_summary(tally)) }
   tally
 }
 
@@ -78,6 +79,7 @@ fn check_chapter(chapter: Chapter, options: Options, edit tally: Tally, edit men
   claim mends.size >= old mends.size
     and mends[..old mends.size] == old mends
     and are_as_printed(mends[old mends.size..])
+  claim tally.retouched - old tally.retouched == mends.size - old mends.size
   claim after order.jumps(_) returned jumps {
     every jump in jumps { Console.print(report.puzzle_jump(jump)) called }
   }
@@ -98,7 +100,10 @@ fn check_chapter(chapter: Chapter, options: Options, edit tally: Tally, edit men
       passing.push(Ranked { name: puzzle.name, level })
     } else if options.retouch is some(max_cells) {
       suggestion = retouch_puzzle(puzzle, chapter.allows, max_cells, options)
-      if mend.of(puzzle, suggestion) is some(one) { mends.push(one) }
+      if mend.of(puzzle, suggestion) is some(one) {
+        mends.push(one)
+        tally.retouched += 1
+      }
     }
   }
 
