@@ -6,7 +6,7 @@ import cli
 import io
 import system
 import ./check
-import ./destination
+import ./destination { Destination }
 import ./mend { Mend }
 import ./options { Options }
 import ./pack
@@ -23,16 +23,11 @@ claim before retouch.suggest(_, _, _, _) {
   after Console.print(_) returned _ { Stdout.flush called }
 }
 
-claim never uses files except [files.read, destination.save]
-
-fn why_not_saved(error: io.Error) -> LogLine {
-  if error.reason != :changed { return "{error}" }
-  system.unquoted_line("\"{error.path}\" changed during the run")
-}
+claim never uses files except [files.read, Destination.save]
 
 fn main() -> u8 {
   // Once a pack has been reported on and saved, the exit code is 0 exactly when it's all fair.
-  claim if last Stdout.flush returned :failed(_) or destination.save failed _ {
+  claim if last Stdout.flush returned :failed(_) or Destination.save failed _ {
     result == 2
   } else {
     every pack.parse(_) returned parsed {
@@ -83,22 +78,22 @@ fn main() -> u8 {
     pack.parse(text) returned _ and are_as_printed(applied)
   }
 
-  claim before destination.save(_, _, contents) {
+  claim before Destination.save(_, contents) {
     (any mend.mended(_, _) returned text { text == contents })
       and after Console.print(_) returned _ { Stdout.flush returned :done }
   }
 
   claim after cli.read<Options>(_) returned chosen {
-    chosen.save is none or result == 2 or destination.save returned _
+    chosen.save is none or result == 2 or Destination.save returned _
   }
 
   // The save compares FILE with what it held before the pack was read.
   claim before io.reader_or_stdin(_) {
-    any cli.read<Options>(_) returned chosen { chosen.save is none or destination.look_at called }
+    any cli.read<Options>(_) returned chosen { chosen.save is none or Destination.new called }
   }
 
-  claim before destination.save(_, compared, _) {
-    every destination.look_at(_) returned found { found == compared }
+  claim before Destination.save(used, _) {
+    every Destination.new(_) returned found { identical(found, used) }
   }
 
   // The only other way to exit with 0 is --help, which `cli.read` reports by failing.
@@ -107,7 +102,7 @@ fn main() -> u8 {
   options = cli.read<Options>("faircheck") catch e { return cli.report(e) }
 
   // This comes first, or an edit that's made just after the pack is read would go unnoticed.
-  seen = options.save.map(file => destination.look_at(file.path()))
+  destination = options.save.map(file => Destination(file.path()))
   source = io.reader_or_stdin(options.pack?.path()).read_all() catch e {
     return io.report(2, "faircheck: {e}")
   }
@@ -125,9 +120,9 @@ fn main() -> u8 {
     return io.report(2, "faircheck: the report couldn't be written: {reason}")
   }
 
-  if options.save is some(file) and seen is some(at_start) {
-    destination.save(file.path(), at_start, mend.mended(source, mends)) catch e {
-      return io.report(2, "faircheck: the pack couldn't be saved: {why_not_saved(e)}")
+  if destination is some(place) {
+    place.save(mend.mended(source, mends)) catch e {
+      return io.report(2, "faircheck: the pack couldn't be saved: {e}")
     }
   }
 
