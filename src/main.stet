@@ -5,6 +5,7 @@
 import cli
 import io
 import system
+import ./brief
 import ./check
 import ./destination { Destination }
 import ./mend { Mend }
@@ -120,13 +121,14 @@ claim before retouch.suggest(_, _, max_cells, max_tries) {
 }
 
 // The report is brief exactly when the user asked for that.
-claim before report.puzzle_lines(_, _, is_brief) {
+spec fn has_chosen(is_brief: Bool) -> Bool {
   any cli.read<Options>(_) returned chosen { chosen.brief == is_brief }
 }
 
-claim before report.suggestion_lines(_, _, is_brief) {
-  any cli.read<Options>(_) returned chosen { chosen.brief == is_brief }
-}
+claim before brief.puzzle_lines(_, _) { has_chosen(is_brief: true) }
+claim before brief.suggestion_lines(_, _) { has_chosen(is_brief: true) }
+claim before report.puzzle_lines(_, _) { has_chosen(is_brief: false) }
+claim before report.suggestion_lines(_, _) { has_chosen(is_brief: false) }
 
 // ## Saving
 

@@ -1,4 +1,4 @@
-// Puts verdicts into words.
+// Puts verdicts into words, for a full report. brief.stet chooses from these for a brief one.
 import printf
 import ./board as boards { Board }
 import ./check { Play, TooHard, Verdict }
@@ -40,54 +40,57 @@ spec fn shows_solutions(lines: [Text], solutions: Solutions) -> Bool {
   shows(lines, sketch.of_picture(first, second)) and shows(lines, sketch.of_picture(second, first))
 }
 
-pub fn puzzle_lines(puzzle: Puzzle, verdict: Verdict, is_brief: Bool) -> List<Text> {
+pub fn puzzle_lines(puzzle: Puzzle, verdict: Verdict) -> List<Text> {
   // The heading gives the verdict that was reached, and its board and solutions are drawn below.
-  // A brief report leaves them out.
-  claim result.size > 0 and result[0].starts_with(if verdict.passes() { "  ok" } else { "  FAIL" })
-  claim result[0].bytes.ends_with(ending(outcome(verdict.play, is_brief), verdict.stale))
-  claim is_brief or shows_play(result, verdict.play)
+  claim result.size > 0 and result[0] == heading(puzzle, verdict, outcome(verdict.play))
+  claim shows_play(result, verdict.play)
 
-  // In either kind of report, these words are only said when two solutions are shown.
-  claim if outcome(verdict.play, is_brief) == "multiple solutions" {
+  // These words are only said when two solutions are shown.
+  claim if outcome(verdict.play) == "multiple solutions" {
     verdict.play is :stalled(_, solutions) and shows_solutions(result, solutions)
   }
 
   // Each stale clue has a line of its own.
-  claim is_brief or every at, clue in verdict.stale {
+  claim every at, clue in verdict.stale {
     result.get(at + 2) is some(line) and line.bytes.ends_with(mismatch(clue).bytes)
   }
 
-  // A brief report has the heading, and no more.
-  claim result[0] == puzzle_heading(puzzle, verdict, is_brief)
-  claim if is_brief { result.size == 1 }
-
-  heading = puzzle_heading(puzzle, verdict, is_brief)
-  if is_brief { return [heading] }
-
   stale = if verdict.stale.is_empty() { [] } else { stale_lines(verdict.stale, puzzle.artwork) }
-  stacked([heading], indented(8, stacked(stale, play_lines(verdict.play, puzzle.clues))))
+  details = stacked(stale, play_lines(verdict.play, puzzle.clues))
+  stacked([heading(puzzle, verdict, outcome(verdict.play))], indented(8, details))
+}
+
+// Each cell that changes has a line of its own, after the first line.
+pub spec fn lists_changes(lines: [Text], artwork: Picture, suggestion: Suggestion) -> Bool {
+  :found(found) = suggestion else return true
+  every at, spot in found.cells {
+    lines.get(at + 1) is some(line) and line.bytes.ends_with(instruction(artwork, spot).bytes)
+  }
 }
 
 // These end a failing puzzle's part of the report.
-pub fn suggestion_lines(artwork: Picture, suggestion: Suggestion, is_brief: Bool) -> List<Text> {
-  // Each cell that changes has a line of its own, and a full report draws all that changes.
-  claim if not is_brief and suggestion is :found(found) and found.cells.size > 0 {
+pub fn suggestion_lines(artwork: Picture, suggestion: Suggestion) -> List<Text> {
+  // All that changes is both listed and drawn.
+  claim lists_changes(result, artwork, suggestion)
+  claim if suggestion is :found(found) and found.cells.size > 0 {
     shows(result, sketch.of_changes(artwork, found.picture))
   }
 
-  claim if suggestion is :found(found) {
-    every at, spot in found.cells {
-      result.get(at + 1) is some(line) and line.bytes.ends_with(instruction(artwork, spot).bytes)
-    }
-  }
+  words = suggestion_words(artwork, suggestion)
+  :found(found) = suggestion else return words
+  if found.cells.is_empty() { return words }
 
-  // A brief report has just those lines, and the one above them.
-  claim if is_brief {
-    result.size == if suggestion is :found(found) { 1 + found.cells.size } else { 1 }
-  }
+  fresh = clues.clues_for(found.picture)
+  drawn = drawing.draw_changes(artwork, found.picture)
+  stacked(words, indented(10, stacked(drawn, [rows_line(fresh), columns_line(fresh)])))
+}
+
+// The `Retouch:` line, and the cells to fill or clear.
+pub fn suggestion_words(artwork: Picture, suggestion: Suggestion) -> List<Text> {
+  claim lists_changes(result, artwork, suggestion)
 
   lines: List<Text> = match suggestion {
-    :found(found) => retouch_lines(artwork, found, is_brief)
+    :found(found) => retouch_lines(artwork, found)
     :none_within(cells) => ["Retouch: none found within {cell_count(cells)}."]
     :gave_up_before(cells) => ["Retouch: gave up before {cell_count(cells)}. Try a higher --tries."]
     :not_tried => ["Retouch: not tried, since the picture isn't the size of its clues."]
@@ -116,29 +119,26 @@ fn jump_text(jump: Jump) -> Text {
     + "{safe(jump.next.name)} ({jump.next.level.name})"
 }
 
-fn puzzle_heading(puzzle: Puzzle, verdict: Verdict, is_brief: Bool) -> Text {
+// `words` say what happens to a player.
+pub fn heading(puzzle: Puzzle, verdict: Verdict, words: Str) -> Text {
+  claim result.starts_with(if verdict.passes() { "  ok" } else { "  FAIL" })
+    and result.bytes.ends_with(ending(words, verdict.stale))
+
   mark = if verdict.passes() { "ok  " } else { "FAIL" }
-  "  {mark}  {safe(puzzle.name)} (line {puzzle.line_number}): {headline(verdict, is_brief)}"
+  headline = if verdict.stale.is_empty() { "{words}" } else { "stale clues (as written: {words})" }
+  "  {mark}  {safe(puzzle.name)} (line {puzzle.line_number}): {headline}"
 }
 
-fn headline(verdict: Verdict, is_brief: Bool) -> Text {
-  words = outcome(verdict.play, is_brief)
-  if verdict.stale.is_empty() { words } else { "stale clues (as written: {words})" }
-}
-
-// A brief report shows no solutions, so it can't say that there are several.
-fn outcome(play: Play, is_brief: Bool) -> Text {
-  spec has_several = play is :stalled(_, :several(_, _))
-  claim (result == "multiple solutions") == (has_several and not is_brief)
-  claim (result == "needs a guess")
-    == (play is :stalled(_, :one | :unknown) or (has_several and is_brief))
+pub fn outcome(play: Play) -> Text {
+  claim (result == "multiple solutions") == (play is :stalled(_, :several(_, _)))
+  claim (result == "needs a guess") == (play is :stalled(_, :one | :unknown))
   claim (result == "no solution") == (play is :stalled(_, :no_solution) | :impossible(_))
 
   match play {
     :fair(level) => "{level.name}"
     :too_hard(hard) => "needs {hard.needs.name} reasoning"
-    :stalled(_, :several(_, _)) if not is_brief => "multiple solutions"
-    :stalled(_, :several(_, _) | :one | :unknown) => "needs a guess"
+    :stalled(_, :several(_, _)) => "multiple solutions"
+    :stalled(_, :one | :unknown) => "needs a guess"
     :stalled(_, :no_solution) | :impossible(_) => "no solution"
   }
 }
@@ -202,10 +202,8 @@ fn stale_lines(stale: [StaleClue], artwork: Picture) -> List<Text> {
   lines
 }
 
-fn retouch_lines(artwork: Picture, found: Retouch, is_brief: Bool) -> List<Text> {
-  claim is_brief
-    or found.cells.is_empty()
-    or shows(result, sketch.of_changes(artwork, found.picture))
+fn retouch_lines(artwork: Picture, found: Retouch) -> List<Text> {
+  claim result.size == 1 + found.cells.size
   claim every at, spot in found.cells {
     result.get(at + 1) is some(line) and line.bytes.ends_with(instruction(artwork, spot).bytes)
   }
@@ -215,12 +213,7 @@ fn retouch_lines(artwork: Picture, found: Retouch, is_brief: Bool) -> List<Text>
   }
 
   opening = "Retouch: change {cell_count(found.cells.size)}, and it's {found.level.name}:"
-  steps = found.cells.map(spot => instruction(artwork, spot))
-  if is_brief { return stacked([opening], indented(2, steps)) }
-
-  fresh = clues.clues_for(found.picture)
-  drawn = stacked(steps, drawing.draw_changes(artwork, found.picture))
-  stacked([opening], indented(2, stacked(drawn, [rows_line(fresh), columns_line(fresh)])))
+  stacked([opening], indented(2, found.cells.map(spot => instruction(artwork, spot))))
 }
 
 fn instruction(artwork: Picture, spot: Spot) -> Text {

@@ -1,5 +1,6 @@
 // Goes through a pack's puzzles in order, and prints the report as it goes.
 import io
+import ./brief
 import ./check { Verdict }
 import ./level { Level }
 import ./mend { Mend }
@@ -118,29 +119,53 @@ fn check_chapter(chapter: Chapter, options: Options, edit tally: Tally, edit men
 fn check_puzzle(puzzle: Puzzle, allows: Level, options: Options) -> Verdict {
   claim result.passes() == check.is_fair(puzzle, allows)
   claim result == check.check(puzzle, allows, options.guesses)
-  claim io.printed()
-    == report.puzzle_lines(puzzle, result, options.brief).flat_map(line => line.bytes + "\n")
+  claim if options.brief {
+    has_printed(brief.puzzle_lines(puzzle, result))
+  } else {
+    has_printed(report.puzzle_lines(puzzle, result))
+  }
 
   // If this loses any output, main's last flush fails too, and reports it.
   _ = Stdout.flush()
 
   verdict = check.check(puzzle, allows, options.guesses)
-  for line in report.puzzle_lines(puzzle, verdict, options.brief) { Console.print(line) }
+  if options.brief {
+    print_lines(brief.puzzle_lines(puzzle, verdict))
+  } else {
+    print_lines(report.puzzle_lines(puzzle, verdict))
+  }
+
   verdict
 }
 
 fn retouch_puzzle(puzzle: Puzzle, allows: Level, max_cells: Limit, options: Options) -> Suggestion {
   claim result == retouch.suggest(puzzle, allows, max_cells, options.tries)
-  claim io.printed() == report.suggestion_lines(puzzle.artwork, result, options.brief)
-    .flat_map(line => line.bytes + "\n")
+  claim if options.brief {
+    has_printed(brief.suggestion_lines(puzzle.artwork, result))
+  } else {
+    has_printed(report.suggestion_lines(puzzle.artwork, result))
+  }
 
   // This search can be long too, so the puzzle's verdict goes out first.
   _ = Stdout.flush()
 
   suggestion = retouch.suggest(puzzle, allows, max_cells, options.tries)
-  for line in report.suggestion_lines(puzzle.artwork, suggestion, options.brief) {
-    Console.print(line)
+  if options.brief {
+    print_lines(brief.suggestion_lines(puzzle.artwork, suggestion))
+  } else {
+    print_lines(report.suggestion_lines(puzzle.artwork, suggestion))
   }
 
   suggestion
+}
+
+// These lines have been printed, and nothing else.
+spec fn has_printed(lines: [Text]) -> Bool {
+  io.printed() == lines.flat_map(line => line.bytes + "\n")
+}
+
+fn print_lines(lines: [Text]) {
+  claim has_printed(lines)
+
+  for line in lines { Console.print(line) }
 }
