@@ -8,7 +8,6 @@ pub data Jump { harder: Ranked, next: Ranked }
 
 // Returns each pair of neighbors that has the harder one first.
 pub fn jumps(items: [Ranked]) -> List<Jump> {
-  claim every jump in result { jump.harder.level.is_harder_than(jump.next.level) }
   claim every jump: Jump {
     result.has(jump)
       == (jump.harder.level.is_harder_than(jump.next.level)
