@@ -1,4 +1,4 @@
-# Shell functions that make large pictures and puzzles, for the scripts beside this file.
+# Shell functions that make large pictures and puzzles, for the scripts beside this file and in slow/.
 
 # Prints a random picture, given a seed, a size and the percentage to fill.
 random_picture() {

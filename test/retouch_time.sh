@@ -1,19 +1,22 @@
 #!/bin/sh
 # Retouching a large picture has to take seconds, and not minutes.
 set -e
+. "$(dirname "$0")/expectations"
 . "$(dirname "$0")/pictures"
 
+# The limit is on processor time, so a busy machine doesn't reach it.
+stopped_after_20_seconds() { (ulimit -t 20; "$@"); }
+
 # Reads a picture, and prints its brief report, given the chapter's level and the most cells to
-# change. A run needs about 1 s. The limit is on processor time, so a busy machine doesn't reach it.
+# change. A run needs about 1 s.
 retouch() {
   { printf 'chapter: Finale\nallows: %s\n' "$1"; as_puzzle Mosaic; } > pack
-  code=0
-  (ulimit -t 20; "$PROGRAM" --brief --guesses 0 --retouch "$2" pack) || code=$?
-  test "$code" = 1 || { echo "the run exited with $code, or was stopped after 20 s" >&2; exit 1; }
+  expect_exit 1 stopped_after_20_seconds "$PROGRAM" --brief --guesses 0 --retouch "$2" pack
+  cat out
 }
 
 # This one is nearly fair, with just 28 cells undecided.
-retouch hard 3 > out <<'END'
+retouch hard 3 > report <<'END'
 ##.##########.##..##.#.####.##.#####.#####..###..#
 .##.###..#.#.###..#.#....##.#####.###.###...###..#
 ##########..#..#....###.###########..#####..######
@@ -65,7 +68,7 @@ retouch hard 3 > out <<'END'
 ..##..########..####.##.###.#.#.##..#######.######
 ##..#..#######.....####..##...#...##.####.###.....
 END
-diff - out <<'END'
+diff - report <<'END'
 Chapter: Finale (allows hard)
   FAIL  Mosaic (line 3): needs a guess
         Retouch: none found within 3 cells.
@@ -80,8 +83,8 @@ END
 {
   for seed in 1 2 3 4 5 6; do disc_picture "$seed" 100 | retouch easy 1; done
   for seed in 1 2 6 12; do random_picture "$seed" 70 62 | retouch hard 2; done
-} > out
-grep '^ ' out > answers
+} > report
+grep '^ ' report > answers
 diff - answers <<'END'
   FAIL  Mosaic (line 3): needs medium reasoning
         Retouch: none found within 1 cell.
