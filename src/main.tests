@@ -8,6 +8,22 @@ pub fn with_tool(scene: fn()) {
   scenarios.run(main, autostart: false, files: [("pack.txt", good_pack)], scene)
 }
 
+const readme: [u8] = embed "../README.md"
+
+test "the pack at the top of README.md gives the reports that are shown" with scenarios {
+  text = readme.utf8_lossy()
+  [_, input, _, command, _, stdout, ..] = text.split_text("```\n").list() else {
+    panic("README.md begins with a pack, a command and a report")
+  }
+
+  with_tool(() => {
+    scenarios.write_file("pack.txt", input)
+    expect command == "tmp/main pack.txt\n"
+    expect run_command("pack.txt") == CommandResult { exit_code: 1, stdout }
+    expect text.contains("```\n{run_command("--brief pack.txt").stdout}```\n")
+  })
+}
+
 test "a good pack passes, from a file or standard input" with scenarios {
   expected = """
     Chapter: One (allows easy)
