@@ -40,10 +40,12 @@ None.
 - A puzzle with stale clues is still solved, from the clues as they're written, since those are what
   a player would get.
 - A puzzle that stalls gets no level, and isn't also called too hard. It's headed "needs a guess" if
-  it has just one solution, or if the search for solutions gives up.
+  it has just one solution, or if the search for solutions gives up. But if its row and column
+  clues have different totals, it's said to have no solution, however few the guesses.
 - Chapters are compared for order by what they allow. Only puzzles that pass are compared, each with
   the next one in its chapter that passes, so a chapter may start with an easier puzzle than the
   last one ended with.
+- A run that's stopped during a long search has already written out its earlier verdicts.
 - Control characters in a name are shown as U+FFFD.
 
 ### Retouching and saving
