@@ -36,6 +36,7 @@ proof fn runs_give_outline(picture: Picture, runs: Clues) {
     runs_have_two_ends(cells, cells.size)
   }
 
+  // The columns that `outline_of` reads are the ones that the clues are for.
   prove every x in 0..picture.width {
     picture.rows.map(row => row.get(x) == true) == picture.column(x)
   }
